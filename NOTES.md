@@ -1,0 +1,15 @@
+# Notes
+
+## Open questions
+- **Should a read wait for an earlier write to the same blocks?** SPEC.md says that reads "may go ahead", and only orders writes. So here a read passes such a write, and may see the old data, as it may in NVMe. A write can pass an earlier read too. Firmware that wants them ordered names the earlier command as a dependency.
+- **Is a command that's accepted but not yet issued "in flight"?** Here it is, since SPEC.md counts a flush that still waits on writes. So a drain issues and finishes everything that was accepted before the freeze.
+- **Should a failed command release the ones that depend on it?** SPEC.md has no failures. Here any completion releases them, and it's for the firmware to fail a flush whose write failed.
+
+## Rules that must always hold
+1. No command is issued before every command that it depends on has completed.
+2. Two writes to overlapping blocks are issued in the order they arrived, across freeze and resume.
+3. While the queue is frozen, no parked command is issued.
+4. The queue reports that it's drained only when nothing is in flight.
+5. No command is lost or issued twice, and a completion counts only if it names a command that the device holds.
+6. Only the device can stall a drain, and past the deadline the queue names every command that's stuck.
+7. No call allocates, frees, crashes or hangs.
