@@ -1,0 +1,36 @@
+fn set_of(members: [Slot]) -> SlotSet {
+  var set = SlotSet()
+  for slot in members { set.add(slot) }
+  set
+}
+
+fn popped(take set: SlotSet) -> List<Slot> {
+  var members = List<Slot>()
+  while set.pop() is some(slot) { members.push(slot) }
+  members
+}
+
+test "a set has what was added and not removed" (added: List<Slot>, removed: List<Slot>) {
+  var set = set_of(added), expected = List<Slot>()
+  for slot in removed { set.remove(slot) }
+
+  for slot in 0..capacity {
+    is_member = added.has(slot) and not removed.has(slot)
+    expect set.has(slot) == is_member
+    if is_member { expected.push(slot) }
+  }
+
+  expect popped(set) == expected
+  expect set.is_empty() == expected.is_empty()
+  expect set_of(added).without(set_of(removed)) == set
+}
+
+test "the first absent slot is found in every word" {
+  var set = SlotSet()
+  for slot in 0..capacity {
+    expect set.first_absent() == slot
+    set.add(slot)
+  }
+
+  expect set.first_absent() is none
+}
