@@ -1,0 +1,20 @@
+// What a host asks of the device, and which requests touch the same blocks.
+
+pub type Kind = read | write | flush
+
+// A flush has no range, so its `first_block` and `block_count` are 0. The tag is the firmware's
+// own, such as the host's command ID, and the queue only hands it back.
+pub data Command { kind: Kind, tag: u64, first_block: u64 = 0, block_count: u32 = 0 }
+
+// An empty range would overlap nothing, so a count from a protocol where 0 means one block would
+// escape all ordering. A range that ran past the last block number could wrap around to block 0.
+pub fn Command.is_valid(self) -> Bool {
+  @kind is :flush or (@block_count > 0 and u64(@block_count - 1) <= u64.max_value() - @first_block)
+}
+
+// Both commands have to be valid reads or writes.
+pub inline fn Command.overlaps(self, other: Command) -> Bool {
+  // One of them starts inside the other. A difference that wraps is larger than any valid count.
+  ((other.first_block -% @first_block) < @block_count)
+    | ((@first_block -% other.first_block) < other.block_count)
+}
