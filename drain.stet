@@ -1,1 +1,91 @@
 // A storage controller's command queue, which can be frozen and drained for a firmware swap.
+//
+// The queue has no lock, so the firmware has to make one call at a time.
+
+import ./command { Command }
+import ./slots { Slot, SlotSet, capacity }
+
+// Names one accepted command. A later command has a larger ticket, none is used twice, and none is
+// 0. The remainder by `capacity` is the command's slot, so a ticket is looked up in one step.
+pub type Ticket = u64
+
+// Why a call was refused. A refused call changes nothing.
+pub type Refusal =
+  // The range has no blocks, or runs past the largest block number.
+  | bad_range
+  // Every slot is in use. Try again after a completion.
+  | full
+  // The 64-bit tickets have run out, which takes two centuries at ten million commands a second.
+  | out_of_tickets
+  // The device doesn't hold this command: it's unknown, not issued yet or already complete.
+  | not_issued
+
+// A command in the queue, with its ticket.
+pub data Job { ticket: Ticket, command: Command }
+
+// The table. It holds no pointers, so it can be static, and can be moved with memcpy.
+pub type Queue {
+  // Only the slots in `used` mean anything, here and in the fields below.
+  jobs: [Job; capacity],
+  used: SlotSet = SlotSet(),
+  // The commands that the device holds.
+  issued: SlotSet = SlotSet(),
+  accepted_count: u64 = 0,
+}
+
+const max_accepted = u64.max_value() / capacity
+
+// Builds an empty queue in memory that the firmware provides.
+export fn Queue.new() -> Queue {
+  Queue { jobs: [Job { ticket: 0, command: Command { kind: :flush, tag: 0 } }; capacity] }
+}
+
+// Accepts a read.
+export fn Queue.submit_read(edit self, tag: u64, first_block: u64, block_count: u32) -> Ticket
+    fails Refusal {
+  @submit(Command { kind: :read, tag, first_block, block_count })
+}
+
+// The exports take plain numbers, since a bad `kind` in a Command from C would trap.
+fn Queue.submit(edit self, command: Command) -> Ticket fails Refusal {
+  if not command.is_valid() { fail :bad_range }
+  slot = @used.first_absent() else fail :full
+  if @accepted_count >= max_accepted { fail :out_of_tickets }
+
+  @accepted_count += 1
+  ticket = @accepted_count * capacity + u64(slot)
+  @jobs[slot] = Job { ticket, command }
+  @used.add(slot)
+  ticket
+}
+
+// Returns the oldest command that may start now, which the firmware then has to give the device.
+// After any other call that changes the queue, call this until it returns none or the device is
+// busy.
+export fn Queue.issue_next(edit self) -> Job? {
+  slot = try @oldest(@used.without(@issued))
+  @issued.add(slot)
+  @jobs[slot]
+}
+
+// Records that the device has finished a command, whether or not it worked, and returns it.
+export fn Queue.complete(edit self, ticket: Ticket) -> Command fails Refusal {
+  slot = slot_of(ticket)
+  if not @issued.has(slot) or @jobs[slot].ticket != ticket { fail :not_issued }
+
+  @used.remove(slot)
+  @issued.remove(slot)
+  @jobs[slot].command
+}
+
+inline fn Queue.oldest(self, candidates: SlotSet) -> Slot? {
+  var rest = candidates
+  var best = try rest.pop()
+  while rest.pop() is some(slot) {
+    if @jobs[slot].ticket < @jobs[best].ticket { best = slot }
+  }
+
+  best
+}
+
+inline fn slot_of(ticket: Ticket) -> Slot { Int(ticket % capacity) }

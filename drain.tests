@@ -1,0 +1,73 @@
+// Issues all that may start, and returns their tags in order.
+fn Queue.issue_all(edit self) -> List<u64> {
+  var tags = List<u64>()
+  while @issue_next() is some(job) { tags.push(job.command.tag) }
+  tags
+}
+
+test "a command is issued once, and handed back when it completes" {
+  var queue = Queue()
+  expect queue.issue_next() is none
+
+  ticket = queue.submit_read(7, 100, 8)
+  command = Command { kind: :read, tag: 7, first_block: 100, block_count: 8 }
+  expect queue.issue_next() == Job { ticket, command }
+  expect queue.issue_next() is none
+  expect queue.complete(ticket) == command
+}
+
+test "the oldest command goes first, even if a newer one has a lower slot" {
+  var queue = Queue()
+  first = queue.submit_read(1, 0, 1)
+  expect queue.issue_all() == [1]
+
+  _ = queue.submit_read(2, 0, 1)
+  _ = queue.complete(first)
+  _ = queue.submit_read(3, 0, 1)
+  expect queue.issue_all() == [2, 3]
+}
+
+test "a completion has to name a command that the device holds" {
+  var queue = Queue()
+  expect queue.complete(0) fails :not_issued
+  expect queue.complete(u64.max_value()) fails :not_issued
+
+  first = queue.submit_read(1, 0, 1)
+  expect queue.complete(first) fails :not_issued
+  expect queue.issue_all() == [1]
+  _ = queue.complete(first)
+  expect queue.complete(first) fails :not_issued
+
+  // A repeated completion mustn't finish the command that has taken over the slot.
+  second = queue.submit_read(2, 0, 1)
+  expect slot_of(second) == slot_of(first)
+  expect queue.issue_all() == [2]
+  expect queue.complete(first) fails :not_issued
+  expect queue.complete(second).tag == 2
+}
+
+test "a bad range is refused" {
+  var queue = Queue()
+  expect queue.submit_read(1, 5, 0) fails :bad_range
+  expect queue.submit_read(1, u64.max_value(), 2) fails :bad_range
+  expect queue == Queue()
+}
+
+test "a full table refuses commands until one completes" {
+  var queue = Queue(), tickets = List<Ticket>()
+  for tag in 0..capacity { tickets.push(queue.submit_read(u64(tag), 0, 1)) }
+  expect queue.submit_read(999, 0, 1) fails :full
+  expect queue.issue_all() == List.filled_by(capacity, tag => u64(tag))
+
+  _ = queue.complete(tickets[each(0, 63, 64, capacity - 1)])
+  _ = queue.submit_read(999, 0, 1)
+  expect queue.issue_all() == [999]
+}
+
+test "tickets run out and never wrap" {
+  var queue = Queue { ..Queue(), accepted_count: max_accepted - 1 }
+  last = queue.submit_read(1, 0, 1)
+  expect queue.submit_read(2, 0, 1) fails :out_of_tickets
+  expect queue.issue_all() == [1]
+  expect queue.complete(last).tag == 1
+}
