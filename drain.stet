@@ -28,6 +28,11 @@ pub type Queue {
   // Only the slots in `used` mean anything, here and in the fields below.
   jobs: [Job; capacity],
   used: SlotSet = SlotSet(),
+  writes: SlotSet = SlotSet(),
+  // For each command, the unfinished ones that it depends on.
+  blockers: [SlotSet; capacity] = [SlotSet(); capacity],
+  // The commands that have a blocker.
+  blocked: SlotSet = SlotSet(),
   // The commands that the device holds.
   issued: SlotSet = SlotSet(),
   accepted_count: u64 = 0,
@@ -40,10 +45,22 @@ export fn Queue.new() -> Queue {
   Queue { jobs: [Job { ticket: 0, command: Command { kind: :flush, tag: 0 } }; capacity] }
 }
 
-// Accepts a read.
+// Accepts a read. It doesn't wait for writes, even to the same blocks.
 export fn Queue.submit_read(edit self, tag: u64, first_block: u64, block_count: u32) -> Ticket
     fails Refusal {
   @submit(Command { kind: :read, tag, first_block, block_count })
+}
+
+// Accepts a write. It waits until every earlier write to any of its blocks has completed, and not
+// just been issued, since a device may reorder the commands that it holds.
+export fn Queue.submit_write(edit self, tag: u64, first_block: u64, block_count: u32) -> Ticket
+    fails Refusal {
+  @submit(Command { kind: :write, tag, first_block, block_count })
+}
+
+// Accepts a flush. It waits until every earlier write has completed.
+export fn Queue.submit_flush(edit self, tag: u64) -> Ticket fails Refusal {
+  @submit(Command { kind: :flush, tag })
 }
 
 // The exports take plain numbers, since a bad `kind` in a Command from C would trap.
@@ -52,18 +69,30 @@ fn Queue.submit(edit self, command: Command) -> Ticket fails Refusal {
   slot = @used.first_absent() else fail :full
   if @accepted_count >= max_accepted { fail :out_of_tickets }
 
+  blockers = @writes_to_wait_for(command)
   @accepted_count += 1
   ticket = @accepted_count * capacity + u64(slot)
   @jobs[slot] = Job { ticket, command }
+  @blockers[slot] = blockers
   @used.add(slot)
+  if command.kind is :write { @writes.add(slot) }
+  if not blockers.is_empty() { @blocked.add(slot) }
   ticket
+}
+
+inline fn Queue.writes_to_wait_for(self, command: Command) -> SlotSet {
+  match command.kind {
+    :read => SlotSet()
+    :write => @writes.filter(slot => @jobs[slot].command.overlaps(command))
+    :flush => @writes
+  }
 }
 
 // Returns the oldest command that may start now, which the firmware then has to give the device.
 // After any other call that changes the queue, call this until it returns none or the device is
 // busy.
 export fn Queue.issue_next(edit self) -> Job? {
-  slot = try @oldest(@used.without(@issued))
+  slot = try @oldest(@used.without(@issued).without(@blocked))
   @issued.add(slot)
   @jobs[slot]
 }
@@ -74,7 +103,15 @@ export fn Queue.complete(edit self, ticket: Ticket) -> Command fails Refusal {
   if not @issued.has(slot) or @jobs[slot].ticket != ticket { fail :not_issued }
 
   @used.remove(slot)
+  @writes.remove(slot)
   @issued.remove(slot)
+
+  var rest = copy @blocked
+  while rest.pop() is some(waiter) {
+    @blockers[waiter].remove(slot)
+    if @blockers[waiter].is_empty() { @blocked.remove(waiter) }
+  }
+
   @jobs[slot].command
 }
 

@@ -71,3 +71,48 @@ test "tickets run out and never wrap" {
   expect queue.issue_all() == [1]
   expect queue.complete(last).tag == 1
 }
+
+test "overlapping writes go one at a time, in order, and the rest go ahead" {
+  var queue = Queue()
+  first = queue.submit_write(1, 0, 8)
+  second = queue.submit_write(2, 7, 8)
+
+  // This overlaps only the second, which hasn't been issued.
+  _ = queue.submit_write(3, 14, 2)
+  _ = queue.submit_write(4, 16, 8)
+  _ = queue.submit_read(5, 0, 24)
+  expect queue.issue_all() == [1, 4, 5]
+
+  _ = queue.complete(first)
+  expect queue.issue_all() == [2]
+  _ = queue.complete(second)
+  expect queue.issue_all() == [3]
+}
+
+test "a flush waits for all earlier writes, and for nothing else" {
+  var queue = Queue()
+  _ = queue.submit_read(1, 0, 8)
+  writes = [queue.submit_write(2, 0, 8), queue.submit_write(3, 100, 8)]
+  _ = queue.submit_flush(4)
+  _ = queue.submit_write(5, 200, 8)
+  expect queue.issue_all() == [1, 2, 3, 5]
+
+  first_done = each(0, 1)
+  _ = queue.complete(writes[first_done])
+  expect queue.issue_all().is_empty()
+  _ = queue.complete(writes[1 - first_done])
+  expect queue.issue_all() == [4]
+}
+
+test "a whole table of writes to one block keeps its order as slots are reused" {
+  var queue = Queue()
+  for tag in 0..capacity { _ = queue.submit_write(u64(tag), 5, 1) }
+
+  for tag in 0..2 * capacity {
+    job = queue.issue_next() else panic("a write should be ready")
+    expect job.command.tag == u64(tag)
+    expect queue.issue_next() is none
+    _ = queue.complete(job.ticket)
+    _ = queue.submit_write(u64(tag + capacity), 5, 1)
+  }
+}

@@ -29,6 +29,15 @@ pub inline fn SlotSet.without(self, other: SlotSet) -> SlotSet {
   rest
 }
 
+pub inline fn SlotSet.filter(self, keep: fn(Slot) -> Bool) -> SlotSet {
+  var kept = SlotSet(), rest = self
+  while rest.pop() is some(slot) {
+    if keep(slot) { kept.add(slot) }
+  }
+
+  kept
+}
+
 // Returns the lowest slot that isn't in the set.
 pub inline fn SlotSet.first_absent(self) -> Slot? {
   for index, word in @words {

@@ -23,6 +23,7 @@ test "a set has what was added and not removed" (added: List<Slot>, removed: Lis
   expect popped(set) == expected
   expect set.is_empty() == expected.is_empty()
   expect set_of(added).without(set_of(removed)) == set
+  expect set_of(added).filter(slot => not removed.has(slot)) == set
 }
 
 test "the first absent slot is found in every word" {
