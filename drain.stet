@@ -13,6 +13,8 @@ pub type Ticket = u64
 pub type Refusal =
   // The range has no blocks, or runs past the largest block number.
   | bad_range
+  // A ticket in `after` is from before the first command, as 0 is, or after the latest.
+  | unknown_dependency
   // Every slot is in use. Try again after a completion.
   | full
   // The 64-bit tickets have run out, which takes two centuries at ten million commands a second.
@@ -45,31 +47,48 @@ export fn Queue.new() -> Queue {
   Queue { jobs: [Job { ticket: 0, command: Command { kind: :flush, tag: 0 } }; capacity] }
 }
 
-// Accepts a read. It doesn't wait for writes, even to the same blocks.
-export fn Queue.submit_read(edit self, tag: u64, first_block: u64, block_count: u32) -> Ticket
-    fails Refusal {
-  @submit(Command { kind: :read, tag, first_block, block_count })
+// Accepts a read. Like any command, it waits until those in `after` have completed. It doesn't wait
+// for other writes, even to the same blocks.
+export fn Queue.submit_read(
+  edit self,
+  tag: u64,
+  first_block: u64,
+  block_count: u32,
+  after: [Ticket] = [],
+) -> Ticket fails Refusal {
+  @submit(Command { kind: :read, tag, first_block, block_count }, after)
 }
 
-// Accepts a write. It waits until every earlier write to any of its blocks has completed, and not
-// just been issued, since a device may reorder the commands that it holds.
-export fn Queue.submit_write(edit self, tag: u64, first_block: u64, block_count: u32) -> Ticket
-    fails Refusal {
-  @submit(Command { kind: :write, tag, first_block, block_count })
+// Accepts a write. It also waits until every earlier write to any of its blocks has completed, and
+// not just been issued, since a device may reorder the commands that it holds.
+export fn Queue.submit_write(
+  edit self,
+  tag: u64,
+  first_block: u64,
+  block_count: u32,
+  after: [Ticket] = [],
+) -> Ticket fails Refusal {
+  @submit(Command { kind: :write, tag, first_block, block_count }, after)
 }
 
-// Accepts a flush. It waits until every earlier write has completed.
-export fn Queue.submit_flush(edit self, tag: u64) -> Ticket fails Refusal {
-  @submit(Command { kind: :flush, tag })
+// Accepts a flush. It also waits until every earlier write has completed.
+export fn Queue.submit_flush(edit self, tag: u64, after: [Ticket] = []) -> Ticket fails Refusal {
+  @submit(Command { kind: :flush, tag }, after)
 }
 
 // The exports take plain numbers, since a bad `kind` in a Command from C would trap.
-fn Queue.submit(edit self, command: Command) -> Ticket fails Refusal {
+fn Queue.submit(edit self, command: Command, after: [Ticket]) -> Ticket fails Refusal {
   if not command.is_valid() { fail :bad_range }
+  if not after.all(earlier => @could_have_given(earlier)) { fail :unknown_dependency }
   slot = @used.first_absent() else fail :full
   if @accepted_count >= max_accepted { fail :out_of_tickets }
 
-  blockers = @writes_to_wait_for(command)
+  var blockers = @writes_to_wait_for(command)
+  for earlier in after {
+    // One that has left the table has completed.
+    if @holds(earlier) { blockers.add(slot_of(earlier)) }
+  }
+
   @accepted_count += 1
   ticket = @accepted_count * capacity + u64(slot)
   @jobs[slot] = Job { ticket, command }
@@ -100,7 +119,7 @@ export fn Queue.issue_next(edit self) -> Job? {
 // Records that the device has finished a command, whether or not it worked, and returns it.
 export fn Queue.complete(edit self, ticket: Ticket) -> Command fails Refusal {
   slot = slot_of(ticket)
-  if not @issued.has(slot) or @jobs[slot].ticket != ticket { fail :not_issued }
+  if not @holds(ticket) or not @issued.has(slot) { fail :not_issued }
 
   @used.remove(slot)
   @writes.remove(slot)
@@ -113,6 +132,15 @@ export fn Queue.complete(edit self, ticket: Ticket) -> Command fails Refusal {
   }
 
   @jobs[slot].command
+}
+
+// A finished command leaves no record, so a made-up ticket from the past looks like one of those.
+inline fn Queue.could_have_given(self, ticket: Ticket) -> Bool {
+  1 <= ticket / capacity <= @accepted_count
+}
+
+inline fn Queue.holds(self, ticket: Ticket) -> Bool {
+  @used.has(slot_of(ticket)) and @jobs[slot_of(ticket)].ticket == ticket
 }
 
 inline fn Queue.oldest(self, candidates: SlotSet) -> Slot? {

@@ -116,3 +116,40 @@ test "a whole table of writes to one block keeps its order as slots are reused" 
     _ = queue.submit_write(u64(tag + capacity), 5, 1)
   }
 }
+
+test "a command waits for those that it names, as well as for its usual ones" {
+  var queue = Queue()
+  write = queue.submit_write(1, 0, 8)
+  read = queue.submit_read(2, 0, 8, [write])
+  _ = queue.submit_write(3, 50, 8, [write, read, write])
+  _ = queue.submit_write(4, 0, 8, [read])
+  expect queue.issue_all() == [1]
+
+  _ = queue.complete(write)
+  expect queue.issue_all() == [2]
+  _ = queue.complete(read)
+  expect queue.issue_all() == [3, 4]
+}
+
+test "a dependency that has completed is met, even if its slot is in use again" {
+  var queue = Queue()
+  done = queue.submit_read(1, 0, 1)
+  expect queue.issue_all() == [1]
+  _ = queue.complete(done)
+
+  _ = queue.submit_read(2, 0, 1, [done])
+  _ = queue.submit_flush(3, [done])
+  expect queue.issue_all() == [2, 3]
+}
+
+test "a command can't depend on itself, on a later one or on ticket 0" {
+  var queue = Queue()
+  first = queue.submit_read(1, 0, 1)
+  before = queue
+
+  own_ticket = first + capacity + 1
+  unknown = each(0, own_ticket, u64.max_value())
+  expect queue.submit_flush(2, [first, unknown]) fails :unknown_dependency
+  expect queue == before
+  expect queue.submit_flush(2) == own_ticket
+}
