@@ -21,6 +21,17 @@ pub type Refusal =
   | out_of_tickets
   // The device doesn't hold this command: it's unknown, not issued yet or already complete.
   | not_issued
+  | already_frozen
+  | not_frozen
+
+// A command is in flight from when it's accepted, or released by `resume`, until it completes.
+pub type Status =
+  // The queue isn't frozen.
+  | running
+  // It's frozen, and commands are still in flight.
+  | draining
+  // It's frozen and nothing is in flight, so the swap can go ahead.
+  | drained
 
 // A command in the queue, with its ticket.
 pub data Job { ticket: Ticket, command: Command }
@@ -37,6 +48,9 @@ pub type Queue {
   blocked: SlotSet = SlotSet(),
   // The commands that the device holds.
   issued: SlotSet = SlotSet(),
+  // The commands that have arrived during this freeze.
+  parked: SlotSet = SlotSet(),
+  is_frozen: Bool = false,
   accepted_count: u64 = 0,
 }
 
@@ -96,6 +110,7 @@ fn Queue.submit(edit self, command: Command, after: [Ticket]) -> Ticket fails Re
   @used.add(slot)
   if command.kind is :write { @writes.add(slot) }
   if not blockers.is_empty() { @blocked.add(slot) }
+  if @is_frozen { @parked.add(slot) }
   ticket
 }
 
@@ -111,7 +126,7 @@ inline fn Queue.writes_to_wait_for(self, command: Command) -> SlotSet {
 // After any other call that changes the queue, call this until it returns none or the device is
 // busy.
 export fn Queue.issue_next(edit self) -> Job? {
-  slot = try @oldest(@used.without(@issued).without(@blocked))
+  slot = try @oldest(@in_flight().without(@issued).without(@blocked))
   @issued.add(slot)
   @jobs[slot]
 }
@@ -133,6 +148,29 @@ export fn Queue.complete(edit self, ticket: Ticket) -> Command fails Refusal {
 
   @jobs[slot].command
 }
+
+// Parks every command that arrives from now on. Those in flight are still issued, so that they can
+// drain.
+export fn Queue.freeze(edit self) fails Refusal {
+  if @is_frozen { fail :already_frozen }
+  @is_frozen = true
+}
+
+// Releases the parked commands. Call it after the swap, or at any time to abort the update.
+export fn Queue.resume(edit self) fails Refusal {
+  if not @is_frozen { fail :not_frozen }
+
+  // A parked command got its blockers as it arrived, so its place in the order is already kept.
+  @parked = SlotSet()
+  @is_frozen = false
+}
+
+export fn Queue.status(self) -> Status {
+  if not @is_frozen { return :running }
+  if @in_flight().is_empty() { :drained } else { :draining }
+}
+
+inline fn Queue.in_flight(self) -> SlotSet { @used.without(@parked) }
 
 // A finished command leaves no record, so a made-up ticket from the past looks like one of those.
 inline fn Queue.could_have_given(self, ticket: Ticket) -> Bool {

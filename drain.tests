@@ -153,3 +153,84 @@ test "a command can't depend on itself, on a later one or on ticket 0" {
   expect queue == before
   expect queue.submit_flush(2) == own_ticket
 }
+
+test "a freeze drains what's in flight, in order, and parks the rest" {
+  var queue = Queue()
+  write = queue.submit_write(1, 0, 8)
+  flush = queue.submit_flush(2)
+  expect queue.issue_all() == [1]
+  expect queue.status() == :running
+
+  queue.freeze()
+  parked = queue.submit_read(3, 100, 8)
+  expect queue.issue_all().is_empty()
+  expect queue.complete(parked) fails :not_issued
+
+  // The device is idle, but the flush is still in flight.
+  _ = queue.complete(write)
+  expect queue.status() == :draining
+  expect queue.issue_all() == [2]
+  expect queue.status() == :draining
+  _ = queue.complete(flush)
+  expect queue.status() == :drained
+
+  _ = queue.submit_write(4, 0, 8)
+  expect queue.issue_all().is_empty()
+  expect queue.status() == :drained
+
+  queue.resume()
+  expect queue.status() == :running
+  expect queue.issue_all() == [3, 4]
+}
+
+test "a write doesn't overtake a parked one, or one that an aborted update left behind" {
+  var queue = Queue()
+  first = queue.submit_write(1, 0, 8)
+  expect queue.issue_all() == [1]
+
+  queue.freeze()
+  second = queue.submit_write(2, 4, 8)
+  _ = queue.submit_read(3, 4, 8)
+  _ = queue.submit_write(4, 100, 8)
+  queue.resume()
+  _ = queue.submit_write(5, 10, 8)
+  expect queue.issue_all() == [3, 4]
+
+  _ = queue.complete(first)
+  expect queue.issue_all() == [2]
+  _ = queue.complete(second)
+  expect queue.issue_all() == [5]
+}
+
+test "a command that was released is in flight for the next freeze" {
+  var queue = Queue()
+  queue.freeze()
+  _ = queue.submit_read(1, 0, 8)
+  queue.resume()
+  queue.freeze()
+  expect queue.status() == :draining
+  expect queue.issue_all() == [1]
+}
+
+test "a table that's full of parked commands still drains" {
+  var queue = Queue()
+  write = queue.submit_write(0, 0, 8)
+  queue.freeze()
+  for tag in 1..capacity { _ = queue.submit_flush(u64(tag)) }
+  expect queue.submit_flush(999) fails :full
+
+  expect queue.issue_all() == [0]
+  _ = queue.complete(write)
+  expect queue.status() == :drained
+  queue.resume()
+  expect queue.issue_all() == List.filled_by(capacity - 1, i => u64(i + 1))
+}
+
+test "freeze and resume have to alternate" {
+  var queue = Queue()
+  expect queue.resume() fails :not_frozen
+  queue.freeze()
+  before = queue
+  expect queue.freeze() fails :already_frozen
+  expect queue == before
+}
