@@ -9,6 +9,9 @@ import ./slots { Slot, SlotSet, capacity }
 // 0. The remainder by `capacity` is the command's slot, so a ticket is looked up in one step.
 pub type Ticket = u64
 
+// A time on the firmware's own clock, in any unit. The clock mustn't wrap or go back.
+pub type Ticks = u64
+
 // Why a call was refused. A refused call changes nothing.
 pub type Refusal =
   // The range has no blocks, or runs past the largest block number.
@@ -30,11 +33,17 @@ pub type Status =
   | running
   // It's frozen, and commands are still in flight.
   | draining
+  // The same, but the deadline has passed. `next_stuck` names the commands.
+  | stalled
   // It's frozen and nothing is in flight, so the swap can go ahead.
   | drained
 
 // A command in the queue, with its ticket.
 pub data Job { ticket: Ticket, command: Command }
+
+// A command that's holding up a drain. If it's issued, the device has it. Otherwise it's waiting
+// for another stuck command, or for a call of `issue_next`.
+pub data Stuck { job: Job, is_issued: Bool }
 
 // The table. It holds no pointers, so it can be static, and can be moved with memcpy.
 pub type Queue {
@@ -50,7 +59,8 @@ pub type Queue {
   issued: SlotSet = SlotSet(),
   // The commands that have arrived during this freeze.
   parked: SlotSet = SlotSet(),
-  is_frozen: Bool = false,
+  // When the drain should be over. The queue is frozen for as long as it has one.
+  deadline: Ticks? = none,
   accepted_count: u64 = 0,
 }
 
@@ -110,7 +120,7 @@ fn Queue.submit(edit self, command: Command, after: [Ticket]) -> Ticket fails Re
   @used.add(slot)
   if command.kind is :write { @writes.add(slot) }
   if not blockers.is_empty() { @blocked.add(slot) }
-  if @is_frozen { @parked.add(slot) }
+  if @is_frozen() { @parked.add(slot) }
   ticket
 }
 
@@ -150,25 +160,38 @@ export fn Queue.complete(edit self, ticket: Ticket) -> Command fails Refusal {
 }
 
 // Parks every command that arrives from now on. Those in flight are still issued, so that they can
-// drain.
-export fn Queue.freeze(edit self) fails Refusal {
-  if @is_frozen { fail :already_frozen }
-  @is_frozen = true
+// drain, which they should have done by the deadline.
+export fn Queue.freeze(edit self, deadline: Ticks) fails Refusal {
+  if @is_frozen() { fail :already_frozen }
+  @deadline = deadline
 }
 
 // Releases the parked commands. Call it after the swap, or at any time to abort the update.
 export fn Queue.resume(edit self) fails Refusal {
-  if not @is_frozen { fail :not_frozen }
+  if not @is_frozen() { fail :not_frozen }
 
   // A parked command got its blockers as it arrived, so its place in the order is already kept.
   @parked = SlotSet()
-  @is_frozen = false
+  @deadline = none
 }
 
-export fn Queue.status(self) -> Status {
-  if not @is_frozen { return :running }
-  if @in_flight().is_empty() { :drained } else { :draining }
+// Says how far the drain has got. One that has stalled carries on, and may still finish.
+export fn Queue.status(self, now: Ticks) -> Status {
+  deadline = @deadline else return :running
+  if @in_flight().is_empty() { return :drained }
+  if now > deadline { :stalled } else { :draining }
 }
+
+// Lists a stalled drain's commands, oldest first, one for each call. Pass 0 as `previous` for the
+// first, and then the ticket of the one before. Returns none at the end, or if it hasn't stalled.
+export fn Queue.next_stuck(self, now: Ticks, previous: Ticket) -> Stuck? {
+  if @status(now) != :stalled { return none }
+
+  slot = try @oldest(@in_flight().filter(each => @jobs[each].ticket > previous))
+  Stuck { job: @jobs[slot], is_issued: @issued.has(slot) }
+}
+
+inline fn Queue.is_frozen(self) -> Bool { @deadline is not none }
 
 inline fn Queue.in_flight(self) -> SlotSet { @used.without(@parked) }
 

@@ -1,8 +1,21 @@
+const deadline: Ticks = 1000
+
 // Issues all that may start, and returns their tags in order.
 fn Queue.issue_all(edit self) -> List<u64> {
   var tags = List<u64>()
   while @issue_next() is some(job) { tags.push(job.command.tag) }
   tags
+}
+
+// The tag of each stuck command, and whether the device has it.
+fn Queue.stuck(self, now: Ticks) -> List<(u64, Bool)> {
+  var found = List<(u64, Bool)>(), previous: Ticket = 0
+  while @next_stuck(now, previous) is some(stuck) {
+    found.push((stuck.job.command.tag, stuck.is_issued))
+    previous = stuck.job.ticket
+  }
+
+  found
 }
 
 test "a command is issued once, and handed back when it completes" {
@@ -159,27 +172,27 @@ test "a freeze drains what's in flight, in order, and parks the rest" {
   write = queue.submit_write(1, 0, 8)
   flush = queue.submit_flush(2)
   expect queue.issue_all() == [1]
-  expect queue.status() == :running
+  expect queue.status(0) == :running
 
-  queue.freeze()
+  queue.freeze(deadline)
   parked = queue.submit_read(3, 100, 8)
   expect queue.issue_all().is_empty()
   expect queue.complete(parked) fails :not_issued
 
   // The device is idle, but the flush is still in flight.
   _ = queue.complete(write)
-  expect queue.status() == :draining
+  expect queue.status(0) == :draining
   expect queue.issue_all() == [2]
-  expect queue.status() == :draining
+  expect queue.status(0) == :draining
   _ = queue.complete(flush)
-  expect queue.status() == :drained
+  expect queue.status(0) == :drained
 
   _ = queue.submit_write(4, 0, 8)
   expect queue.issue_all().is_empty()
-  expect queue.status() == :drained
+  expect queue.status(0) == :drained
 
   queue.resume()
-  expect queue.status() == :running
+  expect queue.status(0) == :running
   expect queue.issue_all() == [3, 4]
 }
 
@@ -188,7 +201,7 @@ test "a write doesn't overtake a parked one, or one that an aborted update left 
   first = queue.submit_write(1, 0, 8)
   expect queue.issue_all() == [1]
 
-  queue.freeze()
+  queue.freeze(deadline)
   second = queue.submit_write(2, 4, 8)
   _ = queue.submit_read(3, 4, 8)
   _ = queue.submit_write(4, 100, 8)
@@ -204,24 +217,24 @@ test "a write doesn't overtake a parked one, or one that an aborted update left 
 
 test "a command that was released is in flight for the next freeze" {
   var queue = Queue()
-  queue.freeze()
+  queue.freeze(deadline)
   _ = queue.submit_read(1, 0, 8)
   queue.resume()
-  queue.freeze()
-  expect queue.status() == :draining
+  queue.freeze(deadline)
+  expect queue.status(0) == :draining
   expect queue.issue_all() == [1]
 }
 
 test "a table that's full of parked commands still drains" {
   var queue = Queue()
   write = queue.submit_write(0, 0, 8)
-  queue.freeze()
+  queue.freeze(deadline)
   for tag in 1..capacity { _ = queue.submit_flush(u64(tag)) }
   expect queue.submit_flush(999) fails :full
 
   expect queue.issue_all() == [0]
   _ = queue.complete(write)
-  expect queue.status() == :drained
+  expect queue.status(0) == :drained
   queue.resume()
   expect queue.issue_all() == List.filled_by(capacity - 1, i => u64(i + 1))
 }
@@ -229,8 +242,45 @@ test "a table that's full of parked commands still drains" {
 test "freeze and resume have to alternate" {
   var queue = Queue()
   expect queue.resume() fails :not_frozen
-  queue.freeze()
+  queue.freeze(deadline)
   before = queue
-  expect queue.freeze() fails :already_frozen
+  expect queue.freeze(deadline + 1) fails :already_frozen
   expect queue == before
+}
+
+test "past the deadline, the commands in flight are named, oldest first" {
+  var queue = Queue()
+  read = queue.submit_read(1, 0, 8)
+  write = queue.submit_write(2, 0, 8)
+  expect queue.issue_all() == [1, 2]
+  _ = queue.complete(read)
+  flush = queue.submit_flush(3)
+  expect queue.stuck(deadline + 1).is_empty()
+
+  queue.freeze(deadline)
+  _ = queue.submit_read(4, 0, 8)
+  expect queue.status(deadline) == :draining
+  expect queue.stuck(deadline).is_empty()
+  expect queue.status(deadline + 1) == :stalled
+  expect queue.stuck(deadline + 1) == [(2, true), (3, false)]
+
+  // A late drain still counts.
+  _ = queue.complete(write)
+  expect queue.issue_all() == [3]
+  expect queue.stuck(deadline + 1) == [(3, true)]
+  _ = queue.complete(flush)
+  expect queue.status(deadline + 1) == :drained
+  expect queue.stuck(deadline + 1).is_empty()
+}
+
+test "an aborted update's deadline doesn't carry over" {
+  var queue = Queue()
+  _ = queue.submit_read(1, 0, 8)
+  queue.freeze(0)
+  expect queue.status(1) == :stalled
+
+  queue.resume()
+  expect queue.status(1) == :running
+  queue.freeze(u64.max_value())
+  expect queue.status(u64.max_value()) == :draining
 }
