@@ -1,0 +1,118 @@
+// Two firmware updates on a pretend controller. The first drains and swaps, and the second stalls
+// and is aborted. Real firmware makes these calls from its interrupt handlers, one at a time.
+#include <inttypes.h>
+#include <stdio.h>
+#include <stdlib.h>
+
+#include "drain.h"
+
+static drain_Queue queue;
+static uint64_t now;
+
+static const drain_U64Slice no_dependencies = {0};
+
+static void report(const char *event, drain_Command command) {
+  static const char *const kinds[] = {
+      [drain_Kind_read] = "read", [drain_Kind_write] = "write", [drain_Kind_flush] = "flush"};
+  printf("  %s %s %" PRIu64 "\n", event, kinds[command.kind], command.tag);
+}
+
+// Call this after anything that changes the queue.
+static void feed_device(void) {
+  for (drain_JobOrNone next; (next = drain_Queue_issue_next(&queue)).is_some;) {
+    report("issue", next.value.command);
+  }
+}
+
+// Real firmware would ask the host to retry if the table is full, and reject any other refusal.
+static uint64_t accept(drain_U64OrRefusal submitted) {
+  if (submitted.kind != drain_U64OrRefusal_ok) abort();
+  feed_device();
+  return submitted.ok;
+}
+
+static uint64_t host_reads(uint64_t tag, uint64_t first_block, uint32_t block_count) {
+  return accept(drain_Queue_submit_read(&queue, tag, first_block, block_count, no_dependencies));
+}
+
+static uint64_t host_writes(uint64_t tag, uint64_t first_block, uint32_t block_count) {
+  return accept(drain_Queue_submit_write(&queue, tag, first_block, block_count, no_dependencies));
+}
+
+static uint64_t host_flushes(uint64_t tag) {
+  return accept(drain_Queue_submit_flush(&queue, tag, no_dependencies));
+}
+
+static void device_finishes(uint64_t ticket) {
+  drain_CommandOrRefusal done = drain_Queue_complete(&queue, ticket);
+  if (done.kind != drain_CommandOrRefusal_ok) {
+    puts("  refuse a completion for a command that the device doesn't hold");
+    return;
+  }
+
+  report("complete", done.ok);
+  feed_device();
+}
+
+static void begin_update(uint64_t time_allowed) {
+  if (drain_Queue_freeze(&queue, now + time_allowed).kind != drain_NothingOrRefusal_ok) abort();
+  puts("freeze");
+}
+
+static void end_update(const char *how) {
+  puts(how);
+  if (drain_Queue_resume(&queue).kind != drain_NothingOrRefusal_ok) abort();
+  feed_device();
+}
+
+static void list_stuck(void) {
+  drain_StuckOrNone stuck = drain_Queue_next_stuck(&queue, now, 0);
+  while (stuck.is_some) {
+    report(stuck.value.is_issued ? "the device has" : "still waiting:", stuck.value.job.command);
+    stuck = drain_Queue_next_stuck(&queue, now, stuck.value.job.ticket);
+  }
+}
+
+static void timer_fires(uint64_t elapsed) {
+  now += elapsed;
+  switch (drain_Queue_status(&queue, now)) {
+    case drain_Status_running:
+      break;
+    case drain_Status_draining:
+      puts("still draining");
+      break;
+    case drain_Status_drained:
+      end_update("drained: swap the image and resume");
+      break;
+    case drain_Status_stalled:
+      puts("stalled");
+      list_stuck();
+      end_update("abort the update and resume");
+      break;
+  }
+}
+
+int main(void) {
+  drain_Queue_new(&queue);
+  puts("boot");
+  uint64_t write1 = host_writes(1, 0, 8);
+  uint64_t flush2 = host_flushes(2);
+
+  begin_update(100);
+  uint64_t write3 = host_writes(3, 16, 8);
+  uint64_t write4 = host_writes(4, 20, 8);  // This overlaps write 3.
+  uint64_t read5 = host_reads(5, 64, 8);
+  device_finishes(write1);
+  timer_fires(10);
+  device_finishes(flush2);
+  timer_fires(10);
+  device_finishes(read5);
+  device_finishes(read5);
+
+  begin_update(100);
+  uint64_t read6 = host_reads(6, 64, 8);
+  timer_fires(101);
+  device_finishes(read6);
+  device_finishes(write3);
+  device_finishes(write4);
+}

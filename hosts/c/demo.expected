@@ -1,0 +1,22 @@
+boot
+  issue write 1
+freeze
+  complete write 1
+  issue flush 2
+still draining
+  complete flush 2
+drained: swap the image and resume
+  issue write 3
+  issue read 5
+  complete read 5
+  refuse a completion for a command that the device doesn't hold
+freeze
+stalled
+  the device has write 3
+  still waiting: write 4
+abort the update and resume
+  issue read 6
+  complete read 6
+  complete write 3
+  issue write 4
+  complete write 4
