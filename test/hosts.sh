@@ -14,3 +14,6 @@ build() {
 build demo
 $out/demo > $out/demo.txt
 diff hosts/c/demo.expected $out/demo.txt
+
+build stress
+$out/stress

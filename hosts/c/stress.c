@@ -1,0 +1,196 @@
+// Hosts, a device and an updater share one queue from their own threads, under a lock, as interrupt
+// handlers on several cores would. The device finishes commands in any order, and the rules are
+// checked against records that this file keeps for itself.
+#undef NDEBUG
+#include <assert.h>
+#include <pthread.h>
+#include <sched.h>
+#include <stdio.h>
+#include <stdlib.h>
+#include <string.h>
+#include <unistd.h>
+
+#include "drain.h"
+
+enum { HOSTS = 3, COMMANDS = 200000, BLOCKS = 512, MAX_BLOCK_COUNT = 8 };
+
+typedef struct {
+  drain_Job job;
+  int dependency;  // The tag of a command that this one named, or -1.
+  bool is_issued, is_complete;
+} Record;
+
+// The lock guards everything below it. A command's tag is its position in the order of arrival.
+static pthread_mutex_t lock = PTHREAD_MUTEX_INITIALIZER;
+static drain_Queue tables[2], *queue = &tables[0];
+static Record records[COMMANDS];
+static int submitted, completed, oldest_unfinished;
+static int first_parked = -1;  // This is -1 unless the queue is frozen.
+static int held[drain_capacity], held_count;
+static int swaps, aborts, times_full;
+
+// The clock is the number of completions, so a deadline doesn't depend on the machine's speed.
+static uint64_t now(void) { return completed; }
+
+static bool share_a_block(drain_Command a, drain_Command b) {
+  return a.first_block < b.first_block + b.block_count &&
+         b.first_block < a.first_block + a.block_count;
+}
+
+static void submit_one(unsigned *seed) {
+  if (submitted == COMMANDS) return;
+
+  int dependency = submitted > 8 && rand_r(seed) % 8 == 0 ? submitted - 1 - rand_r(seed) % 8 : -1;
+  drain_U64Slice after = {0};
+  if (dependency >= 0) after = (drain_U64Slice){&records[dependency].job.ticket, 1};
+
+  drain_Command command = {.kind = drain_Kind_flush, .tag = submitted};
+  drain_U64OrRefusal result;
+  if (rand_r(seed) % 20 == 0) {
+    result = drain_Queue_submit_flush(queue, command.tag, after);
+  } else {
+    command.kind = rand_r(seed) % 3 == 0 ? drain_Kind_read : drain_Kind_write;
+    command.first_block = rand_r(seed) % BLOCKS;
+    command.block_count = 1 + rand_r(seed) % MAX_BLOCK_COUNT;
+    result = (command.kind == drain_Kind_read ? drain_Queue_submit_read : drain_Queue_submit_write)(
+        queue, command.tag, command.first_block, command.block_count, after);
+  }
+
+  if (submitted - completed == drain_capacity) {
+    assert(result.kind == drain_U64OrRefusal_failed && result.failed == drain_Refusal_full);
+    times_full++;
+    return;
+  }
+
+  assert(result.kind == drain_U64OrRefusal_ok);
+  records[submitted++] = (Record){.job = {result.ok, command}, .dependency = dependency};
+}
+
+static void check_issue(drain_Job job) {
+  int tag = job.command.tag;
+  Record *record = &records[tag];
+  assert(record->job.ticket == job.ticket && !record->is_issued);
+  assert(first_parked < 0 || tag < first_parked);
+  assert(record->dependency < 0 || records[record->dependency].is_complete);
+  if (job.command.kind == drain_Kind_read) return;
+
+  for (int earlier = oldest_unfinished; earlier < tag; earlier++) {
+    drain_Command other = records[earlier].job.command;
+    if (records[earlier].is_complete || other.kind != drain_Kind_write) continue;
+    assert(job.command.kind == drain_Kind_write && !share_a_block(job.command, other));
+  }
+}
+
+static void run_device(unsigned *seed) {
+  for (drain_JobOrNone next; (next = drain_Queue_issue_next(queue)).is_some;) {
+    check_issue(next.value);
+    records[next.value.command.tag].is_issued = true;
+    held[held_count++] = next.value.command.tag;
+  }
+
+  // The device is only left idle if there's nothing in flight.
+  if (held_count == 0) {
+    assert(oldest_unfinished == (first_parked < 0 ? submitted : first_parked));
+    return;
+  }
+
+  int at = rand_r(seed) % held_count, tag = held[at];
+  held[at] = held[--held_count];
+  drain_CommandOrRefusal done = drain_Queue_complete(queue, records[tag].job.ticket);
+  assert(done.kind == drain_CommandOrRefusal_ok && done.ok.tag == (uint64_t)tag);
+  records[tag].is_complete = true;
+  completed++;
+  while (oldest_unfinished < submitted && records[oldest_unfinished].is_complete) oldest_unfinished++;
+
+  // A late copy of some earlier completion.
+  Record *old = &records[rand_r(seed) % submitted];
+  if (old->is_complete) {
+    done = drain_Queue_complete(queue, old->job.ticket);
+    assert(done.kind == drain_CommandOrRefusal_failed && done.failed == drain_Refusal_not_issued);
+  }
+}
+
+static void check_stuck(void) {
+  uint64_t previous = 0;
+  for (int tag = oldest_unfinished; tag < first_parked; tag++) {
+    if (records[tag].is_complete) continue;
+    drain_StuckOrNone stuck = drain_Queue_next_stuck(queue, now(), previous);
+    previous = records[tag].job.ticket;
+    assert(stuck.is_some && stuck.value.job.ticket == previous);
+    assert(stuck.value.is_issued == records[tag].is_issued);
+  }
+
+  assert(!drain_Queue_next_stuck(queue, now(), previous).is_some);
+}
+
+// The new image takes the table over at another address.
+static void swap_image(void) {
+  drain_Queue *moved = queue == &tables[0] ? &tables[1] : &tables[0];
+  memcpy(moved, queue, sizeof *queue);
+  memset(queue, 0xff, sizeof *queue);
+  queue = moved;
+}
+
+static void run_updater(unsigned *seed) {
+  if (first_parked < 0) {
+    if (rand_r(seed) % 16 != 0) return;
+    uint64_t deadline = now() + rand_r(seed) % (2 * drain_capacity);
+    assert(drain_Queue_freeze(queue, deadline).kind == drain_NothingOrRefusal_ok);
+    first_parked = submitted;
+  }
+
+  drain_Status status = drain_Queue_status(queue, now());
+  assert((status == drain_Status_drained) == (oldest_unfinished == first_parked));
+  if (status == drain_Status_draining) return;
+
+  if (status == drain_Status_drained) {
+    assert(held_count == 0);
+    swap_image();
+    swaps++;
+  } else {
+    assert(status == drain_Status_stalled);
+    check_stuck();
+    aborts++;
+  }
+
+  assert(drain_Queue_resume(queue).kind == drain_NothingOrRefusal_ok);
+  first_parked = -1;
+}
+
+typedef struct {
+  void (*handler)(unsigned *seed);
+  unsigned seed;
+  pthread_t thread;
+} Actor;
+
+static void *act(void *argument) {
+  Actor *actor = argument;
+  for (bool is_done = false; !is_done;) {
+    for (int burst = rand_r(&actor->seed) % 16; burst >= 0; burst--) {
+      pthread_mutex_lock(&lock);
+      actor->handler(&actor->seed);
+      is_done = completed == COMMANDS;
+      pthread_mutex_unlock(&lock);
+    }
+
+    sched_yield();
+  }
+
+  return NULL;
+}
+
+int main(void) {
+  alarm(300);  // A deadlock has to fail the test, and not hang it.
+  drain_Queue_new(queue);
+
+  Actor actors[HOSTS + 2] = {{.handler = run_device}, {.handler = run_updater}};
+  for (int i = 0; i < HOSTS + 2; i++) {
+    if (i >= 2) actors[i].handler = submit_one;
+    actors[i].seed = i;
+    assert(pthread_create(&actors[i].thread, NULL, act, &actors[i]) == 0);
+  }
+
+  for (int i = 0; i < HOSTS + 2; i++) assert(pthread_join(actors[i].thread, NULL) == 0);
+  printf("%d commands, %d swaps, %d aborts, full %d times\n", completed, swaps, aborts, times_full);
+  assert(swaps > 0 && aborts > 0 && times_full > 0);
+}
