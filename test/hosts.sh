@@ -17,3 +17,6 @@ diff hosts/c/demo.expected $out/demo.txt
 
 build stress
 $out/stress
+
+build bench
+$out/bench

@@ -1,0 +1,70 @@
+// Times a command from submission to completion, at a light load and on a full table.
+#include <stdio.h>
+#include <stdlib.h>
+#include <time.h>
+
+#include "drain.h"
+
+enum { COMMANDS = 1 << 20 };
+
+static drain_Queue queue;
+static const drain_U64Slice no_dependencies = {0};
+
+static double nanoseconds(void) {
+  struct timespec time;
+  clock_gettime(CLOCK_MONOTONIC, &time);
+  return time.tv_sec * 1e9 + time.tv_nsec;
+}
+
+static void submit(bool is_write, uint64_t block) {
+  drain_U64OrRefusal result = is_write
+                                  ? drain_Queue_submit_write(&queue, 0, block, 8, no_dependencies)
+                                  : drain_Queue_submit_read(&queue, 0, block, 8, no_dependencies);
+  if (result.kind != drain_U64OrRefusal_ok) abort();
+}
+
+static uint64_t issue(void) {
+  drain_JobOrNone next = drain_Queue_issue_next(&queue);
+  if (!next.is_some) abort();
+  return next.value.ticket;
+}
+
+static void complete(uint64_t ticket) {
+  if (drain_Queue_complete(&queue, ticket).kind != drain_CommandOrRefusal_ok) abort();
+}
+
+// The device holds `depth` commands. Each turn completes one, and submits and issues another.
+static void time_steady(const char *name, int depth, bool is_write) {
+  uint64_t held[drain_capacity] = {0};
+  drain_Queue_new(&queue);
+  double start = nanoseconds();
+  for (uint64_t turn = 0; turn < COMMANDS; turn++) {
+    uint64_t *ticket = &held[turn & (depth - 1)];
+    if (*ticket) complete(*ticket);
+    submit(is_write, turn * 8);
+    *ticket = issue();
+  }
+
+  printf("%-42s %6.0f ns a command\n", name, (nanoseconds() - start) / COMMANDS);
+}
+
+// The table stays full of writes that haven't been issued, so every call has its longest scan.
+static void time_backlog(const char *name, int stride) {
+  drain_Queue_new(&queue);
+  for (uint64_t turn = 0; turn < drain_capacity; turn++) submit(true, turn * stride);
+  double start = nanoseconds();
+  for (uint64_t turn = drain_capacity; turn < drain_capacity + COMMANDS; turn++) {
+    complete(issue());
+    submit(true, turn * stride);
+  }
+
+  printf("%-42s %6.0f ns a command\n", name, (nanoseconds() - start) / COMMANDS);
+}
+
+int main(void) {
+  time_steady("reads, 32 on the device", 32, false);
+  time_steady("writes, 32 on the device", 32, true);
+  time_steady("writes, a full table on the device", drain_capacity, true);
+  time_backlog("writes, a full table ready to issue", 8);
+  time_backlog("writes, a full table for the same blocks", 0);
+}
