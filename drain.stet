@@ -150,8 +150,8 @@ export fn Queue.complete(edit self, ticket: Ticket) -> Command fails Refusal {
   @writes.remove(slot)
   @issued.remove(slot)
 
-  var rest = copy @blocked
-  while rest.pop() is some(waiter) {
+  var rest = @blocked.members()
+  while rest.next() is some(waiter) {
     @blockers[waiter].remove(slot)
     if @blockers[waiter].is_empty() { @blocked.remove(waiter) }
   }
@@ -205,10 +205,11 @@ inline fn Queue.holds(self, ticket: Ticket) -> Bool {
 }
 
 inline fn Queue.oldest(self, candidates: SlotSet) -> Slot? {
-  var rest = candidates
-  var best = try rest.pop()
-  while rest.pop() is some(slot) {
-    if @jobs[slot].ticket < @jobs[best].ticket { best = slot }
+  var rest = candidates.members()
+  var best = try rest.next(), best_ticket = @jobs[best].ticket
+  while rest.next() is some(slot) {
+    ticket = @jobs[slot].ticket
+    if ticket < best_ticket { (best, best_ticket) = (slot, ticket) }
   }
 
   best

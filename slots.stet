@@ -30,8 +30,8 @@ pub inline fn SlotSet.without(self, other: SlotSet) -> SlotSet {
 }
 
 pub inline fn SlotSet.filter(self, keep: fn(Slot) -> Bool) -> SlotSet {
-  var kept = SlotSet(), rest = self
-  while rest.pop() is some(slot) {
+  var kept = SlotSet(), rest = @members()
+  while rest.next() is some(slot) {
     if keep(slot) { kept.add(slot) }
   }
 
@@ -47,17 +47,22 @@ pub inline fn SlotSet.first_absent(self) -> Slot? {
   none
 }
 
-// Removes the lowest slot and returns it, so a loop costs one step for each member.
-pub inline fn SlotSet.pop(edit self) -> Slot? {
-  for index in 0..word_count {
-    word = @words[index]
-    if word != 0 {
-      @words[index] = word & (word - 1)
-      return index * 64 + word.trailing_zeros()
-    }
+pub inline fn SlotSet.members(self) -> Members { Members { set: self, index: 0, word: @words[0] } }
+
+// Goes through a set from its lowest slot, in one step for each member. The word that it's in is a
+// field of its own, so that it can stay in a register.
+pub type Members { set: SlotSet, index: Int, word: u64 } where 0 <= index < word_count
+
+pub inline fn Members.next(edit self) -> Slot? {
+  while @word == 0 {
+    if @index + 1 == word_count { return none }
+    @index += 1
+    @word = @set.words[@index]
   }
 
-  none
+  slot = @index * 64 + @word.trailing_zeros()
+  @word &= @word - 1
+  slot
 }
 
 inline fn bit(slot: Slot) -> u64 { u64(1) << (slot % 64) }

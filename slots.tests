@@ -4,9 +4,9 @@ fn set_of(members: [Slot]) -> SlotSet {
   set
 }
 
-fn popped(take set: SlotSet) -> List<Slot> {
-  var members = List<Slot>()
-  while set.pop() is some(slot) { members.push(slot) }
+fn listed(set: SlotSet) -> List<Slot> {
+  var members = List<Slot>(), rest = set.members()
+  while rest.next() is some(slot) { members.push(slot) }
   members
 }
 
@@ -20,7 +20,7 @@ test "a set has what was added and not removed" (added: List<Slot>, removed: Lis
     if is_member { expected.push(slot) }
   }
 
-  expect popped(set) == expected
+  expect listed(set) == expected
   expect set.is_empty() == expected.is_empty()
   expect set_of(added).without(set_of(removed)) == set
   expect set_of(added).filter(slot => not removed.has(slot)) == set
