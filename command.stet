@@ -9,12 +9,27 @@ pub data Command { kind: Kind, tag: u64, first_block: u64 = 0, block_count: u32 
 // An empty range would overlap nothing, so a count from a protocol where 0 means one block would
 // escape all ordering. A range that ran past the last block number could wrap around to block 0.
 pub fn Command.is_valid(self) -> Bool {
+  claim result == (@kind is :flush or @has_good_range())
+
   @kind is :flush or (@block_count > 0 and u64(@block_count - 1) <= u64.max_value() - @first_block)
 }
 
-// Both commands have to be valid reads or writes.
+// The answer only means something for valid reads and writes.
 pub inline fn Command.overlaps(self, other: Command) -> Bool {
+  claim if @has_good_range() and other.has_good_range() { result == @shares_a_block_with(other) }
+
   // One of them starts inside the other. A difference that wraps is larger than any valid count.
   ((other.first_block -% @first_block) < @block_count)
     | ((@first_block -% other.first_block) < other.block_count)
+}
+
+// These are for claims, whose sums are exact.
+
+pub spec fn Command.has_good_range(self) -> Bool {
+  @block_count > 0 and @first_block + @block_count - 1 <= u64.max_value()
+}
+
+pub spec fn Command.shares_a_block_with(self, other: Command) -> Bool {
+  max(@first_block, other.first_block)
+    < min(@first_block + @block_count, other.first_block + other.block_count)
 }

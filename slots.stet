@@ -9,29 +9,56 @@ pub type Slot = Int where 0 <= it < capacity
 
 pub type SlotSet { words: [u64; word_count] }
 
-pub fn SlotSet.new() -> SlotSet { SlotSet { words: [0; word_count] } }
+pub fn SlotSet.new() -> SlotSet {
+  claim every slot: Slot { not result.has(slot) }
+
+  SlotSet { words: [0; word_count] }
+}
 
 pub inline fn SlotSet.has(self, slot: Slot) -> Bool { (@words[slot / 64] & bit(slot)) != 0 }
 
 pub inline fn SlotSet.is_empty(self) -> Bool {
+  claim result == every slot: Slot { not @has(slot) }
+
   var merged: u64 = 0
   for word in @words { merged |= word }
   merged == 0
 }
 
-pub inline fn SlotSet.add(edit self, slot: Slot) { @words[slot / 64] |= bit(slot) }
+pub inline fn SlotSet.add(edit self, slot: Slot) {
+  claim every other: Slot { @has(other) == (other == slot or (old self).has(other)) }
 
-pub inline fn SlotSet.remove(edit self, slot: Slot) { @words[slot / 64] &= ~bit(slot) }
+  @words[slot / 64] |= bit(slot)
+}
+
+pub inline fn SlotSet.remove(edit self, slot: Slot) {
+  claim every other: Slot { @has(other) == (other != slot and (old self).has(other)) }
+
+  @words[slot / 64] &= ~bit(slot)
+}
 
 pub inline fn SlotSet.without(self, other: SlotSet) -> SlotSet {
+  claim every slot: Slot { result.has(slot) == (@has(slot) and not other.has(slot)) }
+
   var rest = self
   for index in 0..word_count { rest.words[index] &= ~other.words[index] }
   rest
 }
 
-pub inline fn SlotSet.filter(self, keep: fn(Slot) -> Bool) -> SlotSet {
+pub inline fn SlotSet.filter(self, keep: pure fn(Slot) -> Bool) -> SlotSet {
+  claim every slot: Slot { result.has(slot) == (@has(slot) and keep(slot)) }
+
   var kept = SlotSet(), rest = @members()
   while rest.next() is some(slot) {
+    decreases rest.work_left()
+    invariant every each: Slot {
+      if rest.has(each) { @has(each) }
+    }
+
+    invariant every each: Slot {
+      kept.has(each) == (@has(each) and not rest.has(each) and keep(each))
+    }
+
     if keep(slot) { kept.add(slot) }
   }
 
@@ -40,6 +67,12 @@ pub inline fn SlotSet.filter(self, keep: fn(Slot) -> Bool) -> SlotSet {
 
 // Returns the lowest slot that isn't in the set.
 pub inline fn SlotSet.first_absent(self) -> Slot? {
+  claim if result is some(slot) {
+    not @has(slot)
+  } else {
+    every slot: Slot { @has(slot) }
+  }
+
   for index, word in @words {
     if ~word != 0 { return index * 64 + (~word).trailing_zeros() }
   }
@@ -47,14 +80,44 @@ pub inline fn SlotSet.first_absent(self) -> Slot? {
   none
 }
 
-pub inline fn SlotSet.members(self) -> Members { Members { set: self, index: 0, word: @words[0] } }
+pub inline fn SlotSet.members(self) -> Members {
+  claim every slot: Slot { result.has(slot) == @has(slot) }
+
+  Members { set: self, index: 0, word: @words[0] }
+}
 
 // Goes through a set from its lowest slot, in one step for each member. The word that it's in is a
 // field of its own, so that it can stay in a register.
 pub type Members { set: SlotSet, index: Int, word: u64 } where 0 <= index < word_count
 
+// Whether a slot is still to come.
+pub spec fn Members.has(self, slot: Slot) -> Bool {
+  if slot / 64 == @index { (@word & bit(slot)) != 0 } else { slot / 64 > @index and @set.has(slot) }
+}
+
+// A number that falls with each member, to show that a loop ends.
+pub spec fn Members.work_left(self) -> Int {
+  claim result >= 0
+
+  (word_count - @index) * 0x1_0000_0000_0000_0000 + @word
+}
+
 pub inline fn Members.next(edit self) -> Slot? {
+  claim if result is some(slot) {
+    (old self).has(slot) and @work_left() < (old self).work_left()
+  }
+
+  claim if result is none {
+    every slot: Slot { not (old self).has(slot) }
+  }
+
+  claim every slot: Slot { @has(slot) == ((old self).has(slot) and result != slot) }
+
   while @word == 0 {
+    decreases word_count - @index
+    invariant @work_left() <= (old self).work_left()
+    invariant every slot: Slot { @has(slot) == (old self).has(slot) }
+
     if @index + 1 == word_count { return none }
     @index += 1
     @word = @set.words[@index]
