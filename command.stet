@@ -33,3 +33,9 @@ pub spec fn Command.shares_a_block_with(self, other: Command) -> Bool {
   max(@first_block, other.first_block)
     < min(@first_block + @block_count, other.first_block + other.block_count)
 }
+
+// Whether this has to wait for an earlier command, even if it doesn't name it.
+pub spec fn Command.must_follow(self, earlier: Command) -> Bool {
+  earlier.kind is :write
+    and (@kind is :flush or (@kind is :write and @shares_a_block_with(earlier)))
+}

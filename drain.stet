@@ -62,6 +62,58 @@ pub type Queue {
   // When the drain should be over. The queue is frozen for as long as it has one.
   deadline: Ticks? = none,
   accepted_count: u64 = 0,
+  // Each command's `after`, which only proofs need. It takes no memory.
+  named: [ProofOnly<List<Ticket>>; capacity] = [proof_only([]); capacity],
+}
+  // Each command is valid, is in the slot that its ticket says, and only names earlier ones.
+  claim every slot: Slot {
+    if @used.has(slot) {
+      @jobs[slot].command.is_valid()
+        and slot_of(@jobs[slot].ticket) == slot
+        and 1 <= @jobs[slot].ticket / capacity <= @accepted_count
+        and every earlier in @named[slot] { earlier / capacity < @jobs[slot].ticket / capacity }
+    }
+  }
+  // The sets agree with the commands.
+  claim every slot: Slot {
+    @writes.has(slot) == (@used.has(slot) and @jobs[slot].command.kind is :write)
+  }
+  claim every slot: Slot {
+    @blocked.has(slot) == (@used.has(slot) and not @blockers[slot].is_empty())
+  }
+  claim every slot: Slot {
+    every other: Slot {
+      if @used.has(slot) { @blockers[slot].has(other) == @waits_for(slot, other) }
+    }
+  }
+  claim every slot: Slot {
+    if @issued.has(slot) { @is_in_flight(slot) and not @blocked.has(slot) }
+  }
+  // Commands are only parked during a freeze, and are newer than all that are in flight.
+  claim every slot: Slot {
+    if @parked.has(slot) { @used.has(slot) and @deadline is not none }
+  }
+  claim every slot: Slot {
+    every other: Slot {
+      if @parked.has(slot) and @is_in_flight(other) { @jobs[other].ticket < @jobs[slot].ticket }
+    }
+  }
+
+spec fn Queue.is_in_flight(self, slot: Slot) -> Bool { @used.has(slot) and not @parked.has(slot) }
+
+// Whether the command in `slot` depends on an unfinished one in `other`.
+spec fn Queue.waits_for(self, slot: Slot, other: Slot) -> Bool {
+  job = @jobs[slot]
+  earlier = @jobs[other]
+  @used.has(other)
+    and earlier.ticket < job.ticket
+    and (@named[slot].has(earlier.ticket) or job.command.must_follow(earlier.command))
+}
+
+spec fn Queue.may_issue(self, slot: Slot) -> Bool {
+  @is_in_flight(slot)
+    and not @issued.has(slot)
+    and every other: Slot { not @waits_for(slot, other) }
 }
 
 const max_accepted = u64.max_value() / capacity
@@ -108,7 +160,13 @@ fn Queue.submit(edit self, command: Command, after: [Ticket]) -> Ticket fails Re
   if @accepted_count >= max_accepted { fail :out_of_tickets }
 
   var blockers = @writes_to_wait_for(command)
-  for earlier in after {
+  for done, earlier in after {
+    invariant every other: Slot {
+      blockers.has(other)
+        == (@used.has(other)
+          and (after[..done].has(@jobs[other].ticket) or command.must_follow(@jobs[other].command)))
+    }
+
     // One that has left the table has completed.
     if @holds(earlier) { blockers.add(slot_of(earlier)) }
   }
@@ -116,15 +174,21 @@ fn Queue.submit(edit self, command: Command, after: [Ticket]) -> Ticket fails Re
   @accepted_count += 1
   ticket = @accepted_count * capacity + u64(slot)
   @jobs[slot] = Job { ticket, command }
+  @named[slot] = proof_only(after)
   @blockers[slot] = blockers
   @used.add(slot)
   if command.kind is :write { @writes.add(slot) }
   if not blockers.is_empty() { @blocked.add(slot) }
-  if @is_frozen() { @parked.add(slot) }
+  if @deadline is not none { @parked.add(slot) }
   ticket
 }
 
 inline fn Queue.writes_to_wait_for(self, command: Command) -> SlotSet {
+  proved require command.is_valid()
+  claim every slot: Slot {
+    result.has(slot) == (@used.has(slot) and command.must_follow(@jobs[slot].command))
+  }
+
   match command.kind {
     :read => SlotSet()
     :write => @writes.filter(slot => @jobs[slot].command.overlaps(command))
@@ -136,6 +200,15 @@ inline fn Queue.writes_to_wait_for(self, command: Command) -> SlotSet {
 // After any other call that changes the queue, call this until it returns none or the device is
 // busy.
 export fn Queue.issue_next(edit self) -> Job? {
+  claim if result is some(job) {
+    slot = slot_of(job.ticket)
+    (old self).may_issue(slot) and job == @jobs[slot] and every other: Slot {
+      if (old self).may_issue(other) { job.ticket <= @jobs[other].ticket }
+    }
+  } else {
+    every slot: Slot { not (old self).may_issue(slot) }
+  }
+
   slot = try @oldest(@in_flight().without(@issued).without(@blocked))
   @issued.add(slot)
   @jobs[slot]
@@ -152,6 +225,23 @@ export fn Queue.complete(edit self, ticket: Ticket) -> Command fails Refusal {
 
   var rest = @blocked.members()
   while rest.next() is some(waiter) {
+    decreases rest.work_left()
+    invariant every each: Slot {
+      if rest.has(each) { (old @blocked).has(each) }
+    }
+
+    invariant every each: Slot {
+      @blocked.has(each) == ((old @blocked).has(each) and not @blockers[each].is_empty())
+    }
+
+    invariant every each: Slot {
+      every other: Slot {
+        @blockers[each].has(other)
+          == ((old @blockers)[each].has(other)
+            and (other != slot or rest.has(each) or not (old @blocked).has(each)))
+      }
+    }
+
     @blockers[waiter].remove(slot)
     if @blockers[waiter].is_empty() { @blocked.remove(waiter) }
   }
@@ -205,9 +295,26 @@ inline fn Queue.holds(self, ticket: Ticket) -> Bool {
 }
 
 inline fn Queue.oldest(self, candidates: SlotSet) -> Slot? {
+  claim (result is none) == candidates.is_empty()
+  claim if result is some(best) {
+    candidates.has(best) and every slot: Slot {
+      if candidates.has(slot) { @jobs[best].ticket <= @jobs[slot].ticket }
+    }
+  }
+
   var rest = candidates.members()
   var best = try rest.next(), best_ticket = @jobs[best].ticket
   while rest.next() is some(slot) {
+    decreases rest.work_left()
+    invariant candidates.has(best) and best_ticket == @jobs[best].ticket
+    invariant every each: Slot {
+      if rest.has(each) { candidates.has(each) }
+    }
+
+    invariant every each: Slot {
+      if candidates.has(each) and not rest.has(each) { best_ticket <= @jobs[each].ticket }
+    }
+
     ticket = @jobs[slot].ticket
     if ticket < best_ticket { (best, best_ticket) = (slot, ticket) }
   }

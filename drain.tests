@@ -1,5 +1,13 @@
 const deadline: Ticks = 1000
 
+// A Queue has no `==`, because of the field that only proofs see.
+fn Queue.is_same_as(self, other: Queue) -> Bool {
+  (@jobs, @blockers, @deadline, @accepted_count)
+      == (other.jobs, other.blockers, other.deadline, other.accepted_count)
+    and [@used, @writes, @blocked, @issued, @parked]
+      == [other.used, other.writes, other.blocked, other.issued, other.parked]
+}
+
 // Issues all that may start, and returns their tags in order.
 fn Queue.issue_all(edit self) -> List<u64> {
   var tags = List<u64>()
@@ -63,7 +71,7 @@ test "a bad range is refused" {
   var queue = Queue()
   expect queue.submit_read(1, 5, 0) fails :bad_range
   expect queue.submit_read(1, u64.max_value(), 2) fails :bad_range
-  expect queue == Queue()
+  expect queue.is_same_as(Queue())
 }
 
 test "a full table refuses commands until one completes" {
@@ -163,7 +171,7 @@ test "a command can't depend on itself, on a later one or on ticket 0" {
   own_ticket = first + capacity + 1
   unknown = each(0, own_ticket, u64.max_value())
   expect queue.submit_flush(2, [first, unknown]) fails :unknown_dependency
-  expect queue == before
+  expect queue.is_same_as(before)
   expect queue.submit_flush(2) == own_ticket
 }
 
@@ -245,7 +253,7 @@ test "freeze and resume have to alternate" {
   queue.freeze(deadline)
   before = queue
   expect queue.freeze(deadline + 1) fails :already_frozen
-  expect queue == before
+  expect queue.is_same_as(before)
 }
 
 test "past the deadline, the commands in flight are named, oldest first" {
