@@ -98,6 +98,36 @@ pub type Queue {
       if @parked.has(slot) and @is_in_flight(other) { @jobs[other].ticket < @jobs[slot].ticket }
     }
   }
+  // No two writes to the same block are ever on the device together, and no write gets there while
+  // an earlier one to the same block is unfinished.
+  claim every slot: Slot {
+    every other: Slot {
+      every block: u64 {
+        if other != slot
+            and @issued.has(slot)
+            and @will_write(slot, block)
+            and @will_write(other, block) {
+          not @issued.has(other) and @jobs[slot].ticket < @jobs[other].ticket
+        }
+      }
+    }
+  }
+  // Until `resume`, the freeze lasts, parked commands stay parked, and nothing more gets in flight.
+  claim every method except [resume] {
+    if old @deadline is not none {
+      @deadline == old @deadline and every slot: Slot {
+        (@parked.has(slot) or not (old @parked).has(slot))
+          and ((old self).is_in_flight(slot) or not @is_in_flight(slot))
+      }
+    }
+  }
+
+spec fn Queue.will_write(self, slot: Slot, block: u64) -> Bool {
+  command = @jobs[slot].command
+  @used.has(slot)
+    and command.kind is :write
+    and command.first_block <= block < command.first_block + command.block_count
+}
 
 spec fn Queue.is_in_flight(self, slot: Slot) -> Bool { @used.has(slot) and not @parked.has(slot) }
 
@@ -116,10 +146,56 @@ spec fn Queue.may_issue(self, slot: Slot) -> Bool {
     and every other: Slot { not @waits_for(slot, other) }
 }
 
+spec fn Queue.is_stuck(self, slot: Slot, now: Ticks) -> Bool {
+  @is_in_flight(slot) and @deadline is some(deadline) and now > deadline
+}
+
+spec fn Queue.can_accept(self, command: Command, after: [Ticket]) -> Bool {
+  command.is_valid()
+    and (every earlier in after { capacity <= earlier < (@accepted_count + 1) * capacity })
+    and (any slot: Slot { not @used.has(slot) })
+    and @accepted_count < max_accepted
+}
+
+// Whether this is `before` with one more command, which is newer than any there has been.
+spec fn Queue.has_added(
+  self,
+  before: Queue,
+  ticket: Ticket,
+  command: Command,
+  after: [Ticket],
+) -> Bool {
+  slot = slot_of(ticket)
+  not before.used.has(slot)
+    and @used.has(slot)
+    and not @issued.has(slot)
+    and @jobs[slot].ticket == ticket
+    and @jobs[slot].command == command
+    and @named[slot] == after
+    and @parked.has(slot) == (before.deadline is not none)
+    and ticket / capacity == @accepted_count == before.accepted_count + 1
+    and @deadline == before.deadline
+    and @only_differs_at(before, slot)
+}
+
+spec fn Queue.only_differs_at(self, before: Queue, changed: Slot) -> Bool {
+  every slot: Slot {
+    if slot != changed {
+      @jobs[slot] == before.jobs[slot]
+        and @named[slot] == before.named[slot]
+        and @used.has(slot) == before.used.has(slot)
+        and @issued.has(slot) == before.issued.has(slot)
+        and @parked.has(slot) == before.parked.has(slot)
+    }
+  }
+}
+
 const max_accepted = u64.max_value() / capacity
 
 // Builds an empty queue in memory that the firmware provides.
 export fn Queue.new() -> Queue {
+  claim result.used.is_empty() and result.deadline is none and result.accepted_count == 0
+
   Queue { jobs: [Job { ticket: 0, command: Command { kind: :flush, tag: 0 } }; capacity] }
 }
 
@@ -132,6 +208,14 @@ export fn Queue.submit_read(
   block_count: u32,
   after: [Ticket] = [],
 ) -> Ticket fails Refusal {
+  spec command = Command { kind: :read, tag, first_block, block_count }
+  claim succeeds == (old self).can_accept(command, after)
+  claim if succeeds {
+    @has_added(old self, result, command, after)
+  } else {
+    identical(self, old self)
+  }
+
   @submit(Command { kind: :read, tag, first_block, block_count }, after)
 }
 
@@ -144,16 +228,39 @@ export fn Queue.submit_write(
   block_count: u32,
   after: [Ticket] = [],
 ) -> Ticket fails Refusal {
+  spec command = Command { kind: :write, tag, first_block, block_count }
+  claim succeeds == (old self).can_accept(command, after)
+  claim if succeeds {
+    @has_added(old self, result, command, after)
+  } else {
+    identical(self, old self)
+  }
+
   @submit(Command { kind: :write, tag, first_block, block_count }, after)
 }
 
 // Accepts a flush. It also waits until every earlier write has completed.
 export fn Queue.submit_flush(edit self, tag: u64, after: [Ticket] = []) -> Ticket fails Refusal {
+  spec command = Command { kind: :flush, tag }
+  claim succeeds == (old self).can_accept(command, after)
+  claim if succeeds {
+    @has_added(old self, result, command, after)
+  } else {
+    identical(self, old self)
+  }
+
   @submit(Command { kind: :flush, tag }, after)
 }
 
 // The exports take plain numbers, since a bad `kind` in a Command from C would trap.
 fn Queue.submit(edit self, command: Command, after: [Ticket]) -> Ticket fails Refusal {
+  claim succeeds == (old self).can_accept(command, after)
+  claim if succeeds {
+    @has_added(old self, result, command, after)
+  } else {
+    identical(self, old self)
+  }
+
   if not command.is_valid() { fail :bad_range }
   if not after.all(earlier => @could_have_given(earlier)) { fail :unknown_dependency }
   slot = @used.first_absent() else fail :full
@@ -209,6 +316,21 @@ export fn Queue.issue_next(edit self) -> Job? {
     every slot: Slot { not (old self).may_issue(slot) }
   }
 
+  // That command is marked as issued, and nothing else changes.
+  claim every slot: Slot {
+    @issued.has(slot)
+      == ((old @issued).has(slot) or (result is some(job) and slot == slot_of(job.ticket)))
+  }
+
+  claim identical(self, Queue { ..old self, issued: @issued })
+
+  // There's no deadlock: if anything is in flight, the device now has something to finish.
+  claim if (any slot: Slot { @is_in_flight(slot) }) { not @issued.is_empty() }
+
+  // The oldest command in flight has nothing to wait for.
+  spec first = @oldest(@in_flight())
+  prove if first is some(each) { @issued.has(each) or @may_issue(each) }
+
   slot = try @oldest(@in_flight().without(@issued).without(@blocked))
   @issued.add(slot)
   @jobs[slot]
@@ -216,6 +338,17 @@ export fn Queue.issue_next(edit self) -> Job? {
 
 // Records that the device has finished a command, whether or not it worked, and returns it.
 export fn Queue.complete(edit self, ticket: Ticket) -> Command fails Refusal {
+  claim succeeds == old (any slot: Slot { @issued.has(slot) and @jobs[slot].ticket == ticket })
+  claim if succeeds {
+    result == (old @jobs)[slot_of(ticket)].command
+      and not @used.has(slot_of(ticket))
+      and @only_differs_at(old self, slot_of(ticket))
+      and @deadline == old @deadline
+      and @accepted_count == old @accepted_count
+  } else {
+    identical(self, old self)
+  }
+
   slot = slot_of(ticket)
   if not @holds(ticket) or not @issued.has(slot) { fail :not_issued }
 
@@ -252,12 +385,18 @@ export fn Queue.complete(edit self, ticket: Ticket) -> Command fails Refusal {
 // Parks every command that arrives from now on. Those in flight are still issued, so that they can
 // drain, which they should have done by the deadline.
 export fn Queue.freeze(edit self, deadline: Ticks) fails Refusal {
+  claim fails == (old @deadline is not none)
+  claim identical(self, if succeeds { Queue { ..old self, deadline } } else { old self })
+
   if @is_frozen() { fail :already_frozen }
   @deadline = deadline
 }
 
 // Releases the parked commands. Call it after the swap, or at any time to abort the update.
 export fn Queue.resume(edit self) fails Refusal {
+  claim fails == (old @deadline is none)
+  claim identical(self, Queue { ..old self, parked: @parked, deadline: none })
+
   if not @is_frozen() { fail :not_frozen }
 
   // A parked command got its blockers as it arrived, so its place in the order is already kept.
@@ -267,6 +406,16 @@ export fn Queue.resume(edit self) fails Refusal {
 
 // Says how far the drain has got. One that has stalled carries on, and may still finish.
 export fn Queue.status(self, now: Ticks) -> Status {
+  claim (result is :running) == (@deadline is none)
+  claim (result is :drained)
+    == (@deadline is not none and every slot: Slot { not @is_in_flight(slot) })
+  claim (result is :stalled) == any slot: Slot { @is_stuck(slot, now) }
+
+  // The image is never swapped under a command that the device holds, or is about to be given.
+  claim if result is :drained {
+    every slot: Slot { not @issued.has(slot) and not @may_issue(slot) }
+  }
+
   deadline = @deadline else return :running
   if @in_flight().is_empty() { return :drained }
   if now > deadline { :stalled } else { :draining }
@@ -275,6 +424,21 @@ export fn Queue.status(self, now: Ticks) -> Status {
 // Lists a stalled drain's commands, oldest first, one for each call. Pass 0 as `previous` for the
 // first, and then the ticket of the one before. Returns none at the end, or if it hasn't stalled.
 export fn Queue.next_stuck(self, now: Ticks, previous: Ticket) -> Stuck? {
+  claim if result is some(stuck) {
+    slot = slot_of(stuck.job.ticket)
+    @is_stuck(slot, now)
+      and stuck.job == @jobs[slot]
+      and stuck.is_issued == @issued.has(slot)
+      and stuck.job.ticket > previous
+  }
+
+  // None is skipped.
+  claim every slot: Slot {
+    if @is_stuck(slot, now) and @jobs[slot].ticket > previous {
+      result is some(stuck) and stuck.job.ticket <= @jobs[slot].ticket
+    }
+  }
+
   if @status(now) != :stalled { return none }
 
   slot = try @oldest(@in_flight().filter(each => @jobs[each].ticket > previous))
