@@ -2,6 +2,9 @@
 //
 // The queue has no lock, so the firmware has to make one call at a time.
 
+must not panic
+must terminate
+
 import ./command { Command }
 import ./slots { Slot, SlotSet, capacity }
 
@@ -16,7 +19,7 @@ pub type Ticks = u64
 pub type Refusal =
   // The range has no blocks, or runs past the largest block number.
   | bad_range
-  // A ticket in `after` is from before the first command, as 0 is, or after the latest.
+  // A ticket in `after` can't have been given out yet, or is 0.
   | unknown_dependency
   // Every slot is in use. Try again after a completion.
   | full
@@ -194,6 +197,9 @@ const max_accepted = u64.max_value() / capacity
 
 // Builds an empty queue in memory that the firmware provides.
 export fn Queue.new() -> Queue {
+  claim never allocates
+  claim never frees
+
   claim result.used.is_empty() and result.deadline is none and result.accepted_count == 0
 
   Queue { jobs: [Job { ticket: 0, command: Command { kind: :flush, tag: 0 } }; capacity] }
@@ -208,6 +214,9 @@ export fn Queue.submit_read(
   block_count: u32,
   after: [Ticket] = [],
 ) -> Ticket fails Refusal {
+  claim never allocates
+  claim never frees
+
   spec command = Command { kind: :read, tag, first_block, block_count }
   claim succeeds == (old self).can_accept(command, after)
   claim if succeeds {
@@ -228,6 +237,9 @@ export fn Queue.submit_write(
   block_count: u32,
   after: [Ticket] = [],
 ) -> Ticket fails Refusal {
+  claim never allocates
+  claim never frees
+
   spec command = Command { kind: :write, tag, first_block, block_count }
   claim succeeds == (old self).can_accept(command, after)
   claim if succeeds {
@@ -241,6 +253,9 @@ export fn Queue.submit_write(
 
 // Accepts a flush. It also waits until every earlier write has completed.
 export fn Queue.submit_flush(edit self, tag: u64, after: [Ticket] = []) -> Ticket fails Refusal {
+  claim never allocates
+  claim never frees
+
   spec command = Command { kind: :flush, tag }
   claim succeeds == (old self).can_accept(command, after)
   claim if succeeds {
@@ -307,6 +322,9 @@ inline fn Queue.writes_to_wait_for(self, command: Command) -> SlotSet {
 // After any other call that changes the queue, call this until it returns none or the device is
 // busy.
 export fn Queue.issue_next(edit self) -> Job? {
+  claim never allocates
+  claim never frees
+
   claim if result is some(job) {
     slot = slot_of(job.ticket)
     (old self).may_issue(slot) and job == @jobs[slot] and every other: Slot {
@@ -338,6 +356,9 @@ export fn Queue.issue_next(edit self) -> Job? {
 
 // Records that the device has finished a command, whether or not it worked, and returns it.
 export fn Queue.complete(edit self, ticket: Ticket) -> Command fails Refusal {
+  claim never allocates
+  claim never frees
+
   claim succeeds == old (any slot: Slot { @issued.has(slot) and @jobs[slot].ticket == ticket })
   claim if succeeds {
     result == (old @jobs)[slot_of(ticket)].command
@@ -385,6 +406,9 @@ export fn Queue.complete(edit self, ticket: Ticket) -> Command fails Refusal {
 // Parks every command that arrives from now on. Those in flight are still issued, so that they can
 // drain, which they should have done by the deadline.
 export fn Queue.freeze(edit self, deadline: Ticks) fails Refusal {
+  claim never allocates
+  claim never frees
+
   claim fails == (old @deadline is not none)
   claim identical(self, if succeeds { Queue { ..old self, deadline } } else { old self })
 
@@ -394,6 +418,9 @@ export fn Queue.freeze(edit self, deadline: Ticks) fails Refusal {
 
 // Releases the parked commands. Call it after the swap, or at any time to abort the update.
 export fn Queue.resume(edit self) fails Refusal {
+  claim never allocates
+  claim never frees
+
   claim fails == (old @deadline is none)
   claim identical(self, Queue { ..old self, parked: @parked, deadline: none })
 
@@ -406,6 +433,9 @@ export fn Queue.resume(edit self) fails Refusal {
 
 // Says how far the drain has got. One that has stalled carries on, and may still finish.
 export fn Queue.status(self, now: Ticks) -> Status {
+  claim never allocates
+  claim never frees
+
   claim (result is :running) == (@deadline is none)
   claim (result is :drained)
     == (@deadline is not none and every slot: Slot { not @is_in_flight(slot) })
@@ -424,6 +454,9 @@ export fn Queue.status(self, now: Ticks) -> Status {
 // Lists a stalled drain's commands, oldest first, one for each call. Pass 0 as `previous` for the
 // first, and then the ticket of the one before. Returns none at the end, or if it hasn't stalled.
 export fn Queue.next_stuck(self, now: Ticks, previous: Ticket) -> Stuck? {
+  claim never allocates
+  claim never frees
+
   claim if result is some(stuck) {
     slot = slot_of(stuck.job.ticket)
     @is_stuck(slot, now)
