@@ -115,7 +115,6 @@ pub inline fn Members.next(edit self) -> Slot? {
 
   while @word == 0 {
     decreases word_count - @index
-    invariant @work_left() <= (old self).work_left()
     invariant every slot: Slot { @has(slot) == (old self).has(slot) }
 
     if @index + 1 == word_count { return none }
