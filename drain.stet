@@ -2,6 +2,8 @@
 //
 // The queue has no lock, so the firmware has to make one call at a time.
 
+part terms
+
 must not panic
 must terminate
 
@@ -124,74 +126,6 @@ pub type Queue {
       }
     }
   }
-
-spec fn Queue.will_write(self, slot: Slot, block: u64) -> Bool {
-  command = @jobs[slot].command
-  @used.has(slot)
-    and command.kind is :write
-    and command.first_block <= block < command.first_block + command.block_count
-}
-
-spec fn Queue.is_in_flight(self, slot: Slot) -> Bool { @used.has(slot) and not @parked.has(slot) }
-
-// Whether the command in `slot` depends on an unfinished one in `other`.
-spec fn Queue.waits_for(self, slot: Slot, other: Slot) -> Bool {
-  job = @jobs[slot]
-  earlier = @jobs[other]
-  @used.has(other)
-    and earlier.ticket < job.ticket
-    and (@named[slot].has(earlier.ticket) or job.command.must_follow(earlier.command))
-}
-
-spec fn Queue.may_issue(self, slot: Slot) -> Bool {
-  @is_in_flight(slot)
-    and not @issued.has(slot)
-    and every other: Slot { not @waits_for(slot, other) }
-}
-
-spec fn Queue.is_stuck(self, slot: Slot, now: Ticks) -> Bool {
-  @is_in_flight(slot) and @deadline is some(deadline) and now > deadline
-}
-
-spec fn Queue.can_accept(self, command: Command, after: [Ticket]) -> Bool {
-  command.is_valid()
-    and (every earlier in after { capacity <= earlier < (@accepted_count + 1) * capacity })
-    and (any slot: Slot { not @used.has(slot) })
-    and @accepted_count < max_accepted
-}
-
-// Whether this is `before` with one more command, which is newer than any there has been.
-spec fn Queue.has_added(
-  self,
-  before: Queue,
-  ticket: Ticket,
-  command: Command,
-  after: [Ticket],
-) -> Bool {
-  slot = slot_of(ticket)
-  not before.used.has(slot)
-    and @used.has(slot)
-    and not @issued.has(slot)
-    and @jobs[slot].ticket == ticket
-    and @jobs[slot].command == command
-    and @named[slot] == after
-    and @parked.has(slot) == (before.deadline is not none)
-    and ticket / capacity == @accepted_count == before.accepted_count + 1
-    and @deadline == before.deadline
-    and @only_differs_at(before, slot)
-}
-
-spec fn Queue.only_differs_at(self, before: Queue, changed: Slot) -> Bool {
-  every slot: Slot {
-    if slot != changed {
-      @jobs[slot] == before.jobs[slot]
-        and @named[slot] == before.named[slot]
-        and @used.has(slot) == before.used.has(slot)
-        and @issued.has(slot) == before.issued.has(slot)
-        and @parked.has(slot) == before.parked.has(slot)
-    }
-  }
-}
 
 const max_accepted = u64.max_value() / capacity
 
@@ -377,6 +311,7 @@ export fn Queue.complete(edit self, ticket: Ticket) -> Command fails Refusal {
   @writes.remove(slot)
   @issued.remove(slot)
 
+  // No command may go on waiting for this slot, since a newer one will take it over.
   var rest = @blocked.members()
   while rest.next() is some(waiter) {
     decreases rest.work_left()
