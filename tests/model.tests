@@ -187,8 +187,8 @@ test "the queue agrees with the model" (steps: List<Step>) {
 // Generated lists are too short to fill the table.
 test "the queue agrees with the model as the table fills and empties" {
   var rng = random.new(each(1..=3)), pair = Pair {}, was_full = false
-  for turn in 0..6000 {
-    submit_share = if turn % 2000 < 1000 { 60 } else { 10 }
+  for turn in 0..24 * capacity {
+    submit_share = if turn % (8 * capacity) < 4 * capacity { 60 } else { 10 }
     choice = u8(rng.below(256))
     if rng.below(100) < submit_share {
       after = if rng.below(4) == 0 { [pair.pick(choice)][..] } else { [] }
