@@ -80,7 +80,7 @@ test "a full table refuses commands until one completes" {
   expect queue.submit_read(999, 0, 1) fails :full
   expect queue.issue_all() == List.filled_by(capacity, tag => u64(tag))
 
-  _ = queue.complete(tickets[each(0, 63, 64, capacity - 1)])
+  _ = queue.complete(tickets[each(0..capacity)])
   _ = queue.submit_read(999, 0, 1)
   expect queue.issue_all() == [999]
 }

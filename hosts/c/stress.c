@@ -82,6 +82,9 @@ static void check_issue(drain_Job job) {
 }
 
 static void run_device(unsigned *seed) {
+  // Let the hosts fill the table first, which would otherwise be up to the scheduler.
+  if (times_full == 0) return;
+
   for (drain_JobOrNone next; (next = drain_Queue_issue_next(queue)).is_some;) {
     check_issue(next.value);
     records[next.value.command.tag].is_issued = true;
