@@ -8,7 +8,15 @@ must not panic
 must terminate
 
 import ./command { Command }
+import ./history { Arrival, History }
 import ./slots { Slot, SlotSet, capacity }
+
+// Only the call that tells the firmware of an event may record it. So other code that changes the
+// table can't change the history to match.
+claim never uses History.new except [Queue.new]
+claim never uses History.record_arrival except [Queue.submit]
+claim never uses History.record_issue except [Queue.issue_next]
+claim never uses History.record_completion except [Queue.complete]
 
 // Names one accepted command. A later command has a larger ticket, none is used twice, and none is
 // 0. The remainder by `capacity` is the command's slot, so a ticket is looked up in one step.
@@ -69,7 +77,33 @@ pub type Queue {
   accepted_count: u64 = 0,
   // Each command's `after`, which only proofs need. It takes no memory.
   named: [ProofOnly<List<Ticket>>; capacity] = [proof_only([]); capacity],
+  history: History,
 }
+  // No command is lost: each that was ever accepted has completed, or is in the table unchanged.
+  claim every arrival in @history.accepted {
+    @history.completed.has(arrival.job.ticket) or @has_arrival(arrival)
+  }
+  // No command is issued twice, and each is issued just as it was accepted.
+  claim every job in @history.issued {
+    @history.times_issued(job.ticket) == 1 and @history.has_accepted(job)
+  }
+  // No command completes twice, or without being issued.
+  claim every ticket in @history.completed {
+    @history.times_completed(ticket) == 1 and @history.has_issued(ticket)
+  }
+  // The table only holds commands that were accepted and haven't completed, and knows which of them
+  // have been issued.
+  claim every slot: Slot {
+    if @used.has(slot) {
+      ticket = @jobs[slot].ticket
+      @history.has_accepted(@jobs[slot])
+        and not @history.completed.has(ticket)
+        and @issued.has(slot) == @history.has_issued(ticket)
+    }
+  }
+  // Tickets rise in order of arrival, so none is used twice.
+  claim @history.accepted.size == @accepted_count
+  claim every at, arrival in @history.accepted { arrival.job.ticket / capacity == at + 1 }
   // Each command is valid, is in the slot that its ticket says, and only names earlier ones.
   claim every slot: Slot {
     if @used.has(slot) {
@@ -136,7 +170,8 @@ export fn Queue.new() -> Queue {
 
   claim result.used.is_empty() and result.deadline is none and result.accepted_count == 0
 
-  Queue { jobs: [Job { ticket: 0, command: Command { kind: :flush, tag: 0 } }; capacity] }
+  unused = Job { ticket: 0, command: Command { kind: :flush, tag: 0 } }
+  Queue { jobs: [unused; capacity], history: History() }
 }
 
 // Accepts a read. Like any command, it waits until those in `after` have completed. It doesn't wait
@@ -215,6 +250,10 @@ fn Queue.submit(edit self, command: Command, after: [Ticket]) -> Ticket fails Re
   slot = @used.first_absent() else fail :full
   if @accepted_count >= max_accepted { fail :out_of_tickets }
 
+  // Only old tickets have been issued or completed, so the new one hasn't.
+  prove every job in @history.issued { job.ticket / capacity <= @accepted_count }
+  prove every each in @history.completed { @history.has_issued(each) }
+
   var blockers = @writes_to_wait_for(command)
   for done, earlier in after {
     invariant every other: Slot {
@@ -236,6 +275,7 @@ fn Queue.submit(edit self, command: Command, after: [Ticket]) -> Ticket fails Re
   if command.kind is :write { @writes.add(slot) }
   if not blockers.is_empty() { @blocked.add(slot) }
   if @deadline is not none { @parked.add(slot) }
+  @history.record_arrival(Job { ticket, command }, after)
   ticket
 }
 
@@ -274,7 +314,13 @@ export fn Queue.issue_next(edit self) -> Job? {
       == ((old @issued).has(slot) or (result is some(job) and slot == slot_of(job.ticket)))
   }
 
-  claim identical(self, Queue { ..old self, issued: @issued })
+  claim if result is some(job) {
+    @history.adds_issue_to(old @history, job)
+  } else {
+    identical(@history, old @history)
+  }
+
+  claim identical(self, Queue { ..old self, issued: @issued, history: @history })
 
   // There's no deadlock: if anything is in flight, the device now has something to finish.
   claim if (any slot: Slot { @is_in_flight(slot) }) { not @issued.is_empty() }
@@ -283,8 +329,22 @@ export fn Queue.issue_next(edit self) -> Job? {
   spec first = @oldest(@in_flight())
   prove if first is some(each) { @issued.has(each) or @may_issue(each) }
 
-  slot = try @oldest(@in_flight().without(@issued).without(@blocked))
+  ready = @in_flight().without(@issued).without(@blocked)
+  prove every each: Slot { ready.has(each) == @may_issue(each) }
+
+  slot = try @oldest(ready)
+
+  // Of two writes to one block, the later waits for the earlier.
+  prove every other: Slot {
+    if other != slot and @used.has(other) { @jobs[other].ticket != @jobs[slot].ticket }
+  }
+
+  prove every other: Slot {
+    not @waits_for(slot, other) and not (@issued.has(other) and @waits_for(other, slot))
+  }
+
   @issued.add(slot)
+  @history.record_issue(@jobs[slot])
   @jobs[slot]
 }
 
@@ -300,6 +360,7 @@ export fn Queue.complete(edit self, ticket: Ticket) -> Command fails Refusal {
       and @only_differs_at(old self, slot_of(ticket))
       and @deadline == old @deadline
       and @accepted_count == old @accepted_count
+      and @history.adds_completion_to(old @history, ticket)
   } else {
     identical(self, old self)
   }
@@ -310,6 +371,7 @@ export fn Queue.complete(edit self, ticket: Ticket) -> Command fails Refusal {
   @used.remove(slot)
   @writes.remove(slot)
   @issued.remove(slot)
+  @history.record_completion(ticket)
 
   // No command may go on waiting for this slot, since a newer one will take it over.
   var rest = @blocked.members()

@@ -2,6 +2,11 @@
 
 part of drain
 
+spec fn Queue.has_arrival(self, arrival: Arrival) -> Bool {
+  slot = slot_of(arrival.job.ticket)
+  @used.has(slot) and @jobs[slot] == arrival.job and @named[slot] == arrival.after
+}
+
 spec fn Queue.will_write(self, slot: Slot, block: u64) -> Bool {
   command = @jobs[slot].command
   @used.has(slot)
@@ -55,6 +60,7 @@ spec fn Queue.has_added(
     and @parked.has(slot) == (before.deadline is not none)
     and ticket / capacity == @accepted_count == before.accepted_count + 1
     and @deadline == before.deadline
+    and @history.adds_arrival_to(before.history, Arrival { job: Job { ticket, command }, after })
     and @only_differs_at(before, slot)
 }
 

@@ -1,0 +1,59 @@
+// A record of all that the queue has told the firmware since boot. The table forgets a command
+// once it completes, so the rules about a command's whole life are stated on this.
+//
+// Only proofs read it, and it takes no memory or time. It's a module of its own so that the queue
+// can add to it, but can't rewrite it.
+
+import ./drain { Job, Ticket }
+
+// An accepted command, with the tickets that it named as dependencies.
+pub spec data Arrival { job: Job, after: List<Ticket> }
+
+// Each list is in the order that things happened.
+pub type History {
+  pub readonly accepted: ProofOnly<List<Arrival>> = proof_only([]),
+  pub readonly issued: ProofOnly<List<Job>> = proof_only([]),
+  pub readonly completed: ProofOnly<List<Ticket>> = proof_only([]),
+}
+
+pub inline fn History.new() -> History { History {} }
+
+pub inline fn History.record_arrival(edit self, job: Job, after: [Ticket]) {
+  @accepted = proof_only(@accepted + [Arrival { job, after }])
+}
+
+pub inline fn History.record_issue(edit self, job: Job) { @issued = proof_only(@issued + [job]) }
+
+pub inline fn History.record_completion(edit self, ticket: Ticket) {
+  @completed = proof_only(@completed + [ticket])
+}
+
+// These say that one event has been added, and nothing else has changed.
+
+pub spec fn History.adds_arrival_to(self, before: History, arrival: Arrival) -> Bool {
+  identical(self, History { ..before, accepted: before.accepted + [arrival] })
+}
+
+pub spec fn History.adds_issue_to(self, before: History, job: Job) -> Bool {
+  identical(self, History { ..before, issued: before.issued + [job] })
+}
+
+pub spec fn History.adds_completion_to(self, before: History, ticket: Ticket) -> Bool {
+  identical(self, History { ..before, completed: before.completed + [ticket] })
+}
+
+pub spec fn History.has_accepted(self, job: Job) -> Bool {
+  any arrival in @accepted { arrival.job == job }
+}
+
+pub spec fn History.has_issued(self, ticket: Ticket) -> Bool {
+  any job in @issued { job.ticket == ticket }
+}
+
+pub spec fn History.times_issued(self, ticket: Ticket) -> Int {
+  @issued.count(job => job.ticket == ticket)
+}
+
+pub spec fn History.times_completed(self, ticket: Ticket) -> Int {
+  @completed.count(each => each == ticket)
+}
