@@ -29,6 +29,10 @@ pub spec fn Command.has_good_range(self) -> Bool {
   @block_count > 0 and @first_block + @block_count - 1 <= u64.max_value()
 }
 
+pub spec fn Command.writes_to(self, block: u64) -> Bool {
+  @kind is :write and @first_block <= block < @first_block + @block_count
+}
+
 pub spec fn Command.shares_a_block_with(self, other: Command) -> Bool {
   max(@first_block, other.first_block)
     < min(@first_block + @block_count, other.first_block + other.block_count)

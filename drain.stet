@@ -91,6 +91,34 @@ pub type Queue {
   claim every ticket in @history.completed {
     @history.times_completed(ticket) == 1 and @history.has_issued(ticket)
   }
+  // No command is issued before all that it depends on have completed.
+  claim every later in @history.accepted {
+    every earlier in @history.accepted {
+      if @history.has_issued(later.job.ticket) and later.depends_on(earlier.job) {
+        @history.completed.has(earlier.job.ticket)
+      }
+    }
+  }
+  // A flush never tells a host that its data is safe while an earlier write is unfinished.
+  claim every job in @history.issued {
+    every earlier in @history.accepted {
+      if job.command.kind is :flush
+          and earlier.job.command.kind is :write
+          and earlier.job.ticket < job.ticket {
+        @history.completed.has(earlier.job.ticket)
+      }
+    }
+  }
+  // The writes to any one block are issued in the order they arrived.
+  claim every at, job in @history.issued {
+    every before in @history.issued[..at] {
+      every block: u64 {
+        if job.command.writes_to(block) and before.command.writes_to(block) {
+          before.ticket < job.ticket
+        }
+      }
+    }
+  }
   // The table only holds commands that were accepted and haven't completed, and knows which of them
   // have been issued.
   claim every slot: Slot {
@@ -101,9 +129,12 @@ pub type Queue {
         and @issued.has(slot) == @history.has_issued(ticket)
     }
   }
-  // Tickets rise in order of arrival, so none is used twice.
+  // Tickets rise in order of arrival, so none is used twice, and a command only names earlier ones.
   claim @history.accepted.size == @accepted_count
-  claim every at, arrival in @history.accepted { arrival.job.ticket / capacity == at + 1 }
+  claim every at, arrival in @history.accepted {
+    arrival.job.ticket / capacity == at + 1
+      and every earlier in arrival.after { earlier / capacity <= at }
+  }
   // Each command is valid, is in the slot that its ticket says, and only names earlier ones.
   claim every slot: Slot {
     if @used.has(slot) {

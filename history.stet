@@ -9,6 +9,11 @@ import ./drain { Job, Ticket }
 // An accepted command, with the tickets that it named as dependencies.
 pub spec data Arrival { job: Job, after: List<Ticket> }
 
+pub spec fn Arrival.depends_on(self, other: Job) -> Bool {
+  @after.has(other.ticket)
+    or (other.ticket < @job.ticket and @job.command.must_follow(other.command))
+}
+
 // Each list is in the order that things happened.
 pub type History {
   pub readonly accepted: ProofOnly<List<Arrival>> = proof_only([]),

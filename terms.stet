@@ -8,10 +8,7 @@ spec fn Queue.has_arrival(self, arrival: Arrival) -> Bool {
 }
 
 spec fn Queue.will_write(self, slot: Slot, block: u64) -> Bool {
-  command = @jobs[slot].command
-  @used.has(slot)
-    and command.kind is :write
-    and command.first_block <= block < command.first_block + command.block_count
+  @used.has(slot) and @jobs[slot].command.writes_to(block)
 }
 
 spec fn Queue.is_in_flight(self, slot: Slot) -> Bool { @used.has(slot) and not @parked.has(slot) }
