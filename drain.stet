@@ -17,6 +17,12 @@ claim never uses History.new except [Queue.new]
 claim never uses History.record_arrival except [Queue.submit]
 claim never uses History.record_issue except [Queue.issue_next]
 claim never uses History.record_completion except [Queue.complete]
+claim never uses History.record_freeze except [Queue.freeze]
+claim never uses History.record_resume except [Queue.resume]
+
+// Each export that edits a queue claims `continues`, and each but `resume` claims `keeps_freeze`.
+// test/header.sh sees to that. `claim every method` would say it once, but drain.h lists a claim of
+// that form as not proved, even when it is.
 
 // Names one accepted command. A later command has a larger ticket, none is used twice, and none is
 // 0. The remainder by `capacity` is the command's slot, so a ticket is looked up in one step.
@@ -119,14 +125,20 @@ pub type Queue {
       }
     }
   }
+  // A freeze lasts until `resume`, and no command that has arrived during it has been issued.
+  claim @deadline == @history.deadline
+  claim every ticket in @history.parked {
+    @deadline is not none and not @history.has_issued(ticket)
+  }
   // The table only holds commands that were accepted and haven't completed, and knows which of them
-  // have been issued.
+  // are issued or parked.
   claim every slot: Slot {
     if @used.has(slot) {
       ticket = @jobs[slot].ticket
       @history.has_accepted(@jobs[slot])
         and not @history.completed.has(ticket)
         and @issued.has(slot) == @history.has_issued(ticket)
+        and @parked.has(slot) == @history.parked.has(ticket)
     }
   }
   // Tickets rise in order of arrival, so none is used twice, and a command only names earlier ones.
@@ -182,15 +194,6 @@ pub type Queue {
       }
     }
   }
-  // Until `resume`, the freeze lasts, parked commands stay parked, and nothing more gets in flight.
-  claim every method except [resume] {
-    if old @deadline is not none {
-      @deadline == old @deadline and every slot: Slot {
-        (@parked.has(slot) or not (old @parked).has(slot))
-          and ((old self).is_in_flight(slot) or not @is_in_flight(slot))
-      }
-    }
-  }
 
 const max_accepted = u64.max_value() / capacity
 
@@ -217,6 +220,9 @@ export fn Queue.submit_read(
   claim never allocates
   claim never frees
 
+  claim @continues(old self)
+  claim @keeps_freeze(old self)
+
   spec command = Command { kind: :read, tag, first_block, block_count }
   claim succeeds == (old self).can_accept(command, after)
   claim if succeeds {
@@ -240,6 +246,9 @@ export fn Queue.submit_write(
   claim never allocates
   claim never frees
 
+  claim @continues(old self)
+  claim @keeps_freeze(old self)
+
   spec command = Command { kind: :write, tag, first_block, block_count }
   claim succeeds == (old self).can_accept(command, after)
   claim if succeeds {
@@ -255,6 +264,9 @@ export fn Queue.submit_write(
 export fn Queue.submit_flush(edit self, tag: u64, after: [Ticket] = []) -> Ticket fails Refusal {
   claim never allocates
   claim never frees
+
+  claim @continues(old self)
+  claim @keeps_freeze(old self)
 
   spec command = Command { kind: :flush, tag }
   claim succeeds == (old self).can_accept(command, after)
@@ -330,6 +342,9 @@ export fn Queue.issue_next(edit self) -> Job? {
   claim never allocates
   claim never frees
 
+  claim @continues(old self)
+  claim @keeps_freeze(old self)
+
   claim if result is some(job) {
     slot = slot_of(job.ticket)
     (old self).may_issue(slot) and job == @jobs[slot] and every other: Slot {
@@ -384,6 +399,9 @@ export fn Queue.complete(edit self, ticket: Ticket) -> Command fails Refusal {
   claim never allocates
   claim never frees
 
+  claim @continues(old self)
+  claim @keeps_freeze(old self)
+
   claim succeeds == old (any slot: Slot { @issued.has(slot) and @jobs[slot].ticket == ticket })
   claim if succeeds {
     result == (old @jobs)[slot_of(ticket)].command
@@ -437,11 +455,20 @@ export fn Queue.freeze(edit self, deadline: Ticks) fails Refusal {
   claim never allocates
   claim never frees
 
+  claim @continues(old self)
+  claim @keeps_freeze(old self)
+
   claim fails == (old @deadline is not none)
-  claim identical(self, if succeeds { Queue { ..old self, deadline } } else { old self })
+  claim if succeeds {
+    identical(self, Queue { ..old self, deadline, history: @history })
+      and @history.adds_freeze_to(old @history, deadline)
+  } else {
+    identical(self, old self)
+  }
 
   if @is_frozen() { fail :already_frozen }
   @deadline = deadline
+  @history.record_freeze(deadline)
 }
 
 // Releases the parked commands. Call it after the swap, or at any time to abort the update.
@@ -449,14 +476,22 @@ export fn Queue.resume(edit self) fails Refusal {
   claim never allocates
   claim never frees
 
+  claim @continues(old self)
+
   claim fails == (old @deadline is none)
-  claim identical(self, Queue { ..old self, parked: @parked, deadline: none })
+  claim if succeeds {
+    identical(self, Queue { ..old self, parked: @parked, deadline: none, history: @history })
+      and @history.adds_resume_to(old @history)
+  } else {
+    identical(self, old self)
+  }
 
   if not @is_frozen() { fail :not_frozen }
 
   // A parked command got its blockers as it arrived, so its place in the order is already kept.
   @parked = SlotSet()
   @deadline = none
+  @history.record_resume()
 }
 
 // Says how far the drain has got. One that has stalled carries on, and may still finish.

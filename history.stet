@@ -4,7 +4,7 @@
 // Only proofs read it, and it takes no memory or time. It's a module of its own so that the queue
 // can add to it, but can't rewrite it.
 
-import ./drain { Job, Ticket }
+import ./drain { Job, Ticket, Ticks }
 
 // An accepted command, with the tickets that it named as dependencies.
 pub spec data Arrival { job: Job, after: List<Ticket> }
@@ -19,12 +19,16 @@ pub type History {
   pub readonly accepted: ProofOnly<List<Arrival>> = proof_only([]),
   pub readonly issued: ProofOnly<List<Job>> = proof_only([]),
   pub readonly completed: ProofOnly<List<Ticket>> = proof_only([]),
+  // The deadline of the freeze that's under way, and the commands that have arrived during it.
+  pub readonly deadline: ProofOnly<Ticks?> = proof_only(none),
+  pub readonly parked: ProofOnly<List<Ticket>> = proof_only([]),
 }
 
 pub inline fn History.new() -> History { History {} }
 
 pub inline fn History.record_arrival(edit self, job: Job, after: [Ticket]) {
   @accepted = proof_only(@accepted + [Arrival { job, after }])
+  @parked = proof_only(if @deadline is none { @parked } else { @parked + [job.ticket] })
 }
 
 pub inline fn History.record_issue(edit self, job: Job) { @issued = proof_only(@issued + [job]) }
@@ -33,10 +37,23 @@ pub inline fn History.record_completion(edit self, ticket: Ticket) {
   @completed = proof_only(@completed + [ticket])
 }
 
+pub inline fn History.record_freeze(edit self, deadline: Ticks) { @deadline = proof_only(deadline) }
+
+pub inline fn History.record_resume(edit self) {
+  @deadline = proof_only(none)
+  @parked = proof_only([])
+}
+
 // These say that one event has been added, and nothing else has changed.
 
 pub spec fn History.adds_arrival_to(self, before: History, arrival: Arrival) -> Bool {
-  identical(self, History { ..before, accepted: before.accepted + [arrival] })
+  parked = if before.deadline is none {
+    before.parked
+  } else {
+    before.parked + [arrival.job.ticket]
+  }
+
+  identical(self, History { ..before, accepted: before.accepted + [arrival], parked })
 }
 
 pub spec fn History.adds_issue_to(self, before: History, job: Job) -> Bool {
@@ -45,6 +62,14 @@ pub spec fn History.adds_issue_to(self, before: History, job: Job) -> Bool {
 
 pub spec fn History.adds_completion_to(self, before: History, ticket: Ticket) -> Bool {
   identical(self, History { ..before, completed: before.completed + [ticket] })
+}
+
+pub spec fn History.adds_freeze_to(self, before: History, deadline: Ticks) -> Bool {
+  identical(self, History { ..before, deadline: some(deadline) })
+}
+
+pub spec fn History.adds_resume_to(self, before: History) -> Bool {
+  identical(self, History { ..before, deadline: none, parked: [] })
 }
 
 pub spec fn History.has_accepted(self, job: Job) -> Bool {

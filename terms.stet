@@ -2,6 +2,29 @@
 
 part of drain
 
+// Whether this remembers all that `before` did. The type's claims can't see a queue that's swapped
+// for a new one or an old copy, since those have histories of their own.
+spec fn Queue.continues(self, before: Queue) -> Bool {
+  starts_with(@history.accepted, before.history.accepted)
+    and starts_with(@history.issued, before.history.issued)
+    and starts_with(@history.completed, before.history.completed)
+}
+
+spec fn starts_with<T: Exact>(items: [T], start: [T]) -> Bool {
+  start.size <= items.size and identical(items[..start.size], start)
+}
+
+// If `before` was frozen, the freeze lasts, parked commands stay parked, and nothing more gets in
+// flight.
+spec fn Queue.keeps_freeze(self, before: Queue) -> Bool {
+  if before.deadline is none { return true }
+
+  @deadline == before.deadline and every slot: Slot {
+    (@parked.has(slot) or not before.parked.has(slot))
+      and (before.is_in_flight(slot) or not @is_in_flight(slot))
+  }
+}
+
 spec fn Queue.has_arrival(self, arrival: Arrival) -> Bool {
   slot = slot_of(arrival.job.ticket)
   @used.has(slot) and @jobs[slot] == arrival.job and @named[slot] == arrival.after

@@ -1,0 +1,40 @@
+#!/bin/sh
+# Checks what drain.h tells the firmware about each export, including any that's added later.
+set -eu
+
+out=tmp/header
+stet release --lib c --freestanding --no-tests drain.stet -o $out > /dev/null
+
+# README.md calls the rules proved, so the header mustn't say otherwise.
+if grep -A 3 '^// Claims .*not proved' $out/drain.h; then exit 1; fi
+
+# An export's claims are listed above it. One that can edit a queue takes a pointer that isn't const.
+awk '
+  function need(term) {
+    if (claims !~ "\n// - `(@|[a-z_]+\\.)" term "\\(old [a-z_]+\\)`") {
+      print name " has to claim " term
+      failed = 1
+    }
+  }
+
+  /^\/\/ ---- Exports/ { in_exports = 1 }
+  /^\/\/ Each of these frees/ { in_exports = 0 }
+  /^$/ { claims = "" }
+  /^\/\/ - `/ { claims = claims "\n" $0 }
+
+  in_exports && /^static inline .*(\(|, )drain_Queue \*/ {
+    name = $0
+    sub(/\(.*/, "", name)
+    sub(/.* /, "", name)
+    if (name == "drain_Queue_new") next
+
+    editors++
+    need("continues")
+    if (name != "drain_Queue_resume") need("keeps_freeze")
+  }
+
+  END {
+    if (editors == 0) print "found no export that edits a queue"
+    exit failed || editors == 0
+  }
+' $out/drain.h
