@@ -370,6 +370,9 @@ export fn Queue.issue_next(edit self) -> Job? {
 
   // There's no deadlock: if anything is in flight, the device now has something to finish.
   claim if (any slot: Slot { @is_in_flight(slot) }) { not @issued.is_empty() }
+  claim if @history.has_any_in_flight() {
+    any job in @history.issued { @history.is_on_device(job.ticket) }
+  }
 
   // The oldest command in flight has nothing to wait for.
   spec first = @oldest(@in_flight())
@@ -403,6 +406,7 @@ export fn Queue.complete(edit self, ticket: Ticket) -> Command fails Refusal {
   claim @keeps_freeze(old self)
 
   claim succeeds == old (any slot: Slot { @issued.has(slot) and @jobs[slot].ticket == ticket })
+  claim succeeds == (old @history).is_on_device(ticket)
   claim if succeeds {
     result == (old @jobs)[slot_of(ticket)].command
       and not @used.has(slot_of(ticket))
@@ -509,6 +513,12 @@ export fn Queue.status(self, now: Ticks) -> Status {
     every slot: Slot { not @issued.has(slot) and not @may_issue(slot) }
   }
 
+  // The same by the history, so that a command the table had forgotten would still count.
+  claim (result is :drained) == (@deadline is not none and not @history.has_any_in_flight())
+  claim if result is :drained {
+    every job in @history.issued { @history.completed.has(job.ticket) }
+  }
+
   deadline = @deadline else return :running
   if @in_flight().is_empty() { return :drained }
   if now > deadline { :stalled } else { :draining }
@@ -532,6 +542,18 @@ export fn Queue.next_stuck(self, now: Ticks, previous: Ticket) -> Stuck? {
   claim every slot: Slot {
     if @is_stuck(slot, now) and @jobs[slot].ticket > previous {
       result is some(stuck) and stuck.job.ticket <= @jobs[slot].ticket
+    }
+  }
+
+  // The same by the history.
+  claim if result is some(stuck) {
+    @history.is_in_flight(stuck.job) and stuck.is_issued == @history.is_on_device(stuck.job.ticket)
+  }
+
+  claim every arrival in @history.accepted {
+    job = arrival.job
+    if @is_late(now) and @history.is_in_flight(job) and job.ticket > previous {
+      result is some(stuck) and stuck.job.ticket <= job.ticket
     }
   }
 

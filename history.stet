@@ -80,6 +80,18 @@ pub spec fn History.has_issued(self, ticket: Ticket) -> Bool {
   any job in @issued { job.ticket == ticket }
 }
 
+pub spec fn History.is_on_device(self, ticket: Ticket) -> Bool {
+  @has_issued(ticket) and not @completed.has(ticket)
+}
+
+pub spec fn History.is_in_flight(self, job: Job) -> Bool {
+  @has_accepted(job) and not @parked.has(job.ticket) and not @completed.has(job.ticket)
+}
+
+pub spec fn History.has_any_in_flight(self) -> Bool {
+  any arrival in @accepted { @is_in_flight(arrival.job) }
+}
+
 pub spec fn History.times_issued(self, ticket: Ticket) -> Int {
   @issued.count(job => job.ticket == ticket)
 }

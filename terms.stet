@@ -51,8 +51,10 @@ spec fn Queue.may_issue(self, slot: Slot) -> Bool {
     and every other: Slot { not @waits_for(slot, other) }
 }
 
+spec fn Queue.is_late(self, now: Ticks) -> Bool { @deadline is some(deadline) and now > deadline }
+
 spec fn Queue.is_stuck(self, slot: Slot, now: Ticks) -> Bool {
-  @is_in_flight(slot) and @deadline is some(deadline) and now > deadline
+  @is_in_flight(slot) and @is_late(now)
 }
 
 spec fn Queue.can_accept(self, command: Command, after: [Ticket]) -> Bool {
