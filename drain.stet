@@ -225,6 +225,7 @@ export fn Queue.submit_read(
 
   spec command = Command { kind: :read, tag, first_block, block_count }
   claim succeeds == (old self).can_accept(command, after)
+  claim if fails reason { (old self).may_refuse(command, after, reason) }
   claim if succeeds {
     @has_added(old self, result, command, after)
   } else {
@@ -251,6 +252,7 @@ export fn Queue.submit_write(
 
   spec command = Command { kind: :write, tag, first_block, block_count }
   claim succeeds == (old self).can_accept(command, after)
+  claim if fails reason { (old self).may_refuse(command, after, reason) }
   claim if succeeds {
     @has_added(old self, result, command, after)
   } else {
@@ -270,6 +272,7 @@ export fn Queue.submit_flush(edit self, tag: u64, after: [Ticket] = []) -> Ticke
 
   spec command = Command { kind: :flush, tag }
   claim succeeds == (old self).can_accept(command, after)
+  claim if fails reason { (old self).may_refuse(command, after, reason) }
   claim if succeeds {
     @has_added(old self, result, command, after)
   } else {
@@ -282,6 +285,7 @@ export fn Queue.submit_flush(edit self, tag: u64, after: [Ticket] = []) -> Ticke
 // The exports take plain numbers, since a bad `kind` in a Command from C would trap.
 fn Queue.submit(edit self, command: Command, after: [Ticket]) -> Ticket fails Refusal {
   claim succeeds == (old self).can_accept(command, after)
+  claim if fails reason { (old self).may_refuse(command, after, reason) }
   claim if succeeds {
     @has_added(old self, result, command, after)
   } else {
@@ -407,6 +411,7 @@ export fn Queue.complete(edit self, ticket: Ticket) -> Command fails Refusal {
 
   claim succeeds == old (any slot: Slot { @issued.has(slot) and @jobs[slot].ticket == ticket })
   claim succeeds == (old @history).is_on_device(ticket)
+  claim succeeds or fails :not_issued
   claim if succeeds {
     result == (old @jobs)[slot_of(ticket)].command
       and not @used.has(slot_of(ticket))
@@ -463,6 +468,7 @@ export fn Queue.freeze(edit self, deadline: Ticks) fails Refusal {
   claim @keeps_freeze(old self)
 
   claim fails == (old @deadline is not none)
+  claim succeeds or fails :already_frozen
   claim if succeeds {
     identical(self, Queue { ..old self, deadline, history: @history })
       and @history.adds_freeze_to(old @history, deadline)
@@ -483,6 +489,7 @@ export fn Queue.resume(edit self) fails Refusal {
   claim @continues(old self)
 
   claim fails == (old @deadline is none)
+  claim succeeds or fails :not_frozen
   claim if succeeds {
     identical(self, Queue { ..old self, parked: @parked, deadline: none, history: @history })
       and @history.adds_resume_to(old @history)

@@ -64,6 +64,19 @@ spec fn Queue.can_accept(self, command: Command, after: [Ticket]) -> Bool {
     and @accepted_count < max_accepted
 }
 
+// Whether the reason is a true one. If several are, any of them may be given.
+spec fn Queue.may_refuse(self, command: Command, after: [Ticket], reason: Refusal) -> Bool {
+  match reason {
+    :bad_range => command.kind is not :flush and not command.has_good_range()
+    :unknown_dependency => any earlier in after {
+      earlier < capacity or earlier >= (@accepted_count + 1) * capacity
+    }
+    :full => every slot: Slot { @used.has(slot) }
+    :out_of_tickets => (@accepted_count + 1) * capacity > u64.max_value()
+    :not_issued | :already_frozen | :not_frozen => false
+  }
+}
+
 // Whether this is `before` with one more command, which is newer than any there has been.
 spec fn Queue.has_added(
   self,
