@@ -8,6 +8,23 @@ stet release --lib c --freestanding --no-tests drain.stet -o $out > /dev/null
 # README.md calls the rules proved, so the header mustn't say otherwise.
 if grep -A 3 '^// Claims .*not proved' $out/drain.h; then exit 1; fi
 
+# Every call runs in an interrupt. It has to return, with no heap, trap or endless loop, and to fit
+# a small stack, which a copy of the table wouldn't.
+max_stack=2048
+calls=$(sed -n '/^\/\/ ---- Exports/,/^\/\/ Each of these frees/p' $out/drain.h |
+  sed -n 's/^static inline [^(]*drain_\([A-Za-z0-9_]*\)(.*/\1/p')
+[ -n "$calls" ]
+for call in $calls; do
+  stack=$(awk -v name=drain_stet_finishes_$call '$2 == name { print $3 }' $out/drain.h)
+  if [ -z "$stack" ]; then
+    echo "$call may use the heap, or not finish"
+    exit 1
+  elif [ "$stack" -gt $max_stack ]; then
+    echo "$call needs $stack bytes of stack"
+    exit 1
+  fi
+done
+
 # An export's claims are listed above it. One that can edit a queue takes a pointer that isn't const.
 awk '
   function need(term) {
