@@ -1,0 +1,56 @@
+#!/bin/sh
+# Adds harmful exports to a copy of the library, to see that the rules bind code that isn't written
+# yet. A rule that's only claimed call by call would let these through.
+set -eu
+
+project=$PWD
+copy=$(mktemp -d)
+trap 'rm -rf "$copy"' EXIT
+cp ./*.stet "$copy"
+cd "$copy"
+
+add() { { cat "$project/drain.stet"; printf '\n%b\n' "$1"; } > drain.stet; }
+
+# Runs a command, which has to fail and print something that matches the pattern.
+expect_failure() {
+  pattern=$1
+  shift
+  if "$@" > log.txt 2>&1 || ! grep -E -q "$pattern" log.txt; then
+    cat log.txt
+    echo "expected $* to fail with: $pattern"
+    exit 1
+  fi
+}
+
+# The prover has to blame a claim that this function breaks, and not an error in it.
+expect_unproved() {
+  expect_failure "false for this input to \`$1\`|\`$1\` couldn't be proved to preserve" \
+    stet prove drain.stet "$1"
+}
+
+add 'export fn Queue.is_idle(self) -> Bool { @issued.is_empty() }'
+stet prove drain.stet > /dev/null
+"$project/test/header.sh"
+
+add 'export fn Queue.issue_again(edit self) { @issued = SlotSet() }'
+expect_unproved Queue.issue_again
+
+add 'export fn Queue.drop_all(edit self) {
+  self = Queue { ..Queue(), accepted_count: @accepted_count, history: @history }
+}'
+expect_unproved Queue.drop_all
+
+add 'export fn thaw(edit queue: Queue) {
+  queue.parked = SlotSet()
+  queue.deadline = none
+}'
+expect_unproved thaw
+
+add 'export fn Queue.forge(edit self, ticket: Ticket) { @history.record_completion(ticket) }'
+expect_failure "breaks a .claim never uses History.record_completion" stet check drain.stet
+
+add 'export fn Queue.reset(edit self) { self = Queue() }'
+expect_failure "drain_Queue_reset has to claim continues" "$project/test/header.sh"
+
+add 'export fn Queue.abort(edit self) fails Refusal { @resume() }'
+expect_failure "drain_Queue_abort has to claim keeps_freeze" "$project/test/header.sh"
