@@ -20,6 +20,9 @@ build demo
 $out/demo > $out/demo.txt
 diff hosts/c/demo.expected $out/demo.txt
 
+build edges
+$out/edges
+
 build stress
 $out/stress
 

@@ -1,0 +1,143 @@
+// No proof covers the C interface, so this passes it the widest values and gets every refusal that
+// a test can reach.
+#undef NDEBUG
+#include <assert.h>
+#include <string.h>
+
+#include "drain.h"
+
+static drain_Queue queue, before;
+static const drain_U64Slice no_dependencies = {0};
+
+// A refused call has to leave every byte of the table alone.
+#define ASSERT_REFUSED(type, call, reason)                 \
+  do {                                                     \
+    memcpy(&before, &queue, sizeof queue);                 \
+    drain_##type##OrRefusal result = (call);               \
+    assert(result.kind == drain_##type##OrRefusal_failed); \
+    assert(result.failed == drain_Refusal_##reason);       \
+    assert(memcmp(&before, &queue, sizeof queue) == 0);    \
+  } while (0)
+
+// Firmware's memory isn't always zeroed at boot.
+static void boot(void) {
+  memset(&queue, 0xff, sizeof queue);
+  drain_Queue_new(&queue);
+}
+
+static uint64_t accepted(drain_U64OrRefusal result) {
+  assert(result.kind == drain_U64OrRefusal_ok);
+  return result.ok;
+}
+
+static uint64_t write_blocks(uint64_t first_block, uint32_t block_count) {
+  return accepted(drain_Queue_submit_write(&queue, 0, first_block, block_count, no_dependencies));
+}
+
+static drain_Command issue(uint64_t ticket) {
+  drain_JobOrNone next = drain_Queue_issue_next(&queue);
+  assert(next.is_some && next.value.ticket == ticket);
+  return next.value.command;
+}
+
+static drain_Command complete(uint64_t ticket) {
+  drain_CommandOrRefusal done = drain_Queue_complete(&queue, ticket);
+  assert(done.kind == drain_CommandOrRefusal_ok);
+  return done.ok;
+}
+
+static void assert_nothing_to_issue(void) { assert(!drain_Queue_issue_next(&queue).is_some); }
+
+static void assert_same(drain_Command a, drain_Command b) {
+  assert(a.kind == b.kind && a.tag == b.tag);
+  assert(a.first_block == b.first_block && a.block_count == b.block_count);
+}
+
+static void wide_values_come_back_whole(void) {
+  boot();
+  drain_Command read = {.kind = drain_Kind_read,
+                        .tag = UINT64_MAX,
+                        .first_block = UINT64_MAX - UINT32_MAX + 1,
+                        .block_count = UINT32_MAX};
+  uint64_t ticket = accepted(drain_Queue_submit_read(&queue, read.tag, read.first_block,
+                                                     read.block_count, no_dependencies));
+  assert_same(issue(ticket), read);
+
+  uint64_t deadline = UINT64_MAX - 1;
+  assert(drain_Queue_freeze(&queue, deadline).kind == drain_NothingOrRefusal_ok);
+  assert(drain_Queue_status(&queue, UINT32_MAX) == drain_Status_draining);
+  assert(drain_Queue_status(&queue, deadline) == drain_Status_draining);
+  assert(drain_Queue_status(&queue, deadline + 1) == drain_Status_stalled);
+
+  drain_StuckOrNone stuck = drain_Queue_next_stuck(&queue, deadline + 1, 0);
+  assert(stuck.is_some && stuck.value.is_issued && stuck.value.job.ticket == ticket);
+  assert_same(stuck.value.job.command, read);
+  assert(!drain_Queue_next_stuck(&queue, deadline + 1, 1ull << 32).is_some);
+
+  ASSERT_REFUSED(Command, drain_Queue_complete(&queue, ticket + (1ull << 32)), not_issued);
+  assert_same(complete(ticket), read);
+}
+
+static void writes_are_ordered_on_all_64_bits(void) {
+  boot();
+  uint64_t longest = write_blocks(UINT64_MAX - UINT32_MAX + 1, UINT32_MAX);
+  uint64_t last = write_blocks(UINT64_MAX, 1);
+  uint64_t same_low_bits = write_blocks(UINT32_MAX, 1);
+  uint64_t first = write_blocks(0, 1);
+  issue(longest);
+  issue(same_low_bits);
+  issue(first);
+  assert_nothing_to_issue();
+  complete(longest);
+  issue(last);
+}
+
+static void a_command_waits_for_all_that_it_names(void) {
+  enum { READS = drain_capacity - 1 };
+  for (int last = 0; last < READS; last++) {
+    boot();
+    uint64_t reads[READS];
+    for (int i = 0; i < READS; i++) {
+      reads[i] = accepted(drain_Queue_submit_read(&queue, i, 0, 1, no_dependencies));
+      issue(reads[i]);
+    }
+
+    // The queue mustn't keep a pointer to the list.
+    uint64_t after[READS];
+    memcpy(after, reads, sizeof after);
+    uint64_t flush = accepted(drain_Queue_submit_flush(&queue, 0, (drain_U64Slice){after, READS}));
+    memset(after, 0, sizeof after);
+
+    for (int i = 0; i < READS; i++) {
+      if (i != last) complete(reads[i]);
+    }
+
+    assert_nothing_to_issue();
+    complete(reads[last]);
+    issue(flush);
+  }
+}
+
+static void refusals_change_nothing(void) {
+  boot();
+  uint64_t ticket = write_blocks(0, 1);
+  drain_U64Slice unknown = {(uint64_t[]){ticket, ticket + (1ull << 32)}, 2};
+  ASSERT_REFUSED(U64, drain_Queue_submit_read(&queue, 0, 5, 0, no_dependencies), bad_range);
+  ASSERT_REFUSED(U64, drain_Queue_submit_write(&queue, 0, UINT64_MAX, 2, no_dependencies),
+                 bad_range);
+  ASSERT_REFUSED(U64, drain_Queue_submit_flush(&queue, 0, unknown), unknown_dependency);
+  ASSERT_REFUSED(Command, drain_Queue_complete(&queue, ticket), not_issued);
+  ASSERT_REFUSED(Nothing, drain_Queue_resume(&queue), not_frozen);
+
+  assert(drain_Queue_freeze(&queue, 10).kind == drain_NothingOrRefusal_ok);
+  ASSERT_REFUSED(Nothing, drain_Queue_freeze(&queue, 20), already_frozen);
+  for (int i = 1; i < drain_capacity; i++) write_blocks(i, 1);
+  ASSERT_REFUSED(U64, drain_Queue_submit_flush(&queue, 0, no_dependencies), full);
+}
+
+int main(void) {
+  wide_values_come_back_whole();
+  writes_are_ordered_on_all_64_bits();
+  a_command_waits_for_all_that_it_names();
+  refusals_change_nothing();
+}
