@@ -26,6 +26,7 @@ static drain_Queue tables[2], *queue = &tables[0];
 static Record records[COMMANDS];
 static int submitted, completed, oldest_unfinished;
 static int first_parked = -1;  // This is -1 unless the queue is frozen.
+static uint64_t deadline;
 static int held[drain_capacity], held_count;
 static int swaps, aborts, times_full;
 
@@ -35,6 +36,11 @@ static uint64_t now(void) { return completed; }
 static bool share_a_block(drain_Command a, drain_Command b) {
   return a.first_block < b.first_block + b.block_count &&
          b.first_block < a.first_block + a.block_count;
+}
+
+static bool is_same(drain_Command a, drain_Command b) {
+  return a.kind == b.kind && a.tag == b.tag && a.first_block == b.first_block &&
+         a.block_count == b.block_count;
 }
 
 static void submit_one(unsigned *seed) {
@@ -70,6 +76,7 @@ static void check_issue(drain_Job job) {
   int tag = job.command.tag;
   Record *record = &records[tag];
   assert(record->job.ticket == job.ticket && !record->is_issued);
+  assert(is_same(job.command, record->job.command));
   assert(first_parked < 0 || tag < first_parked);
   assert(record->dependency < 0 || records[record->dependency].is_complete);
   if (job.command.kind == drain_Kind_read) return;
@@ -100,7 +107,7 @@ static void run_device(unsigned *seed) {
   int at = rand_r(seed) % held_count, tag = held[at];
   held[at] = held[--held_count];
   drain_CommandOrRefusal done = drain_Queue_complete(queue, records[tag].job.ticket);
-  assert(done.kind == drain_CommandOrRefusal_ok && done.ok.tag == (uint64_t)tag);
+  assert(done.kind == drain_CommandOrRefusal_ok && is_same(done.ok, records[tag].job.command));
   records[tag].is_complete = true;
   completed++;
   while (oldest_unfinished < submitted && records[oldest_unfinished].is_complete) oldest_unfinished++;
@@ -137,13 +144,14 @@ static void swap_image(void) {
 static void run_updater(unsigned *seed) {
   if (first_parked < 0) {
     if (rand_r(seed) % 16 != 0) return;
-    uint64_t deadline = now() + rand_r(seed) % (2 * drain_capacity);
+    deadline = now() + rand_r(seed) % (2 * drain_capacity);
     assert(drain_Queue_freeze(queue, deadline).kind == drain_NothingOrRefusal_ok);
     first_parked = submitted;
   }
 
   drain_Status status = drain_Queue_status(queue, now());
   assert((status == drain_Status_drained) == (oldest_unfinished == first_parked));
+  assert((status == drain_Status_stalled) == (status != drain_Status_drained && now() > deadline));
   if (status == drain_Status_draining) return;
 
   if (status == drain_Status_drained) {
