@@ -12,19 +12,23 @@ nm -u $out/linked.o > $out/imports.txt
 if grep -v -w -e memmove -e memset -e memcmp $out/imports.txt; then exit 1; fi
 
 build() {
-  cc -O2 -Wall -Wextra -Werror -iquote $out hosts/c/$1.c $out/drain_rt.o $out/libdrain.a \
-    -pthread -o $out/$1
+  cc -O2 -Wall -Wextra -Werror -iquote $out $1 $out/drain_rt.o $out/libdrain.a -pthread \
+    -o $out/$(basename $1 .c)
 }
 
-build demo
+sed -n '/^```c$/,/^```$/p' README.md | grep -v '^```' > $out/readme.c
+build $out/readme.c
+$out/readme
+
+build hosts/c/demo.c
 $out/demo > $out/demo.txt
 diff hosts/c/demo.expected $out/demo.txt
 
-build edges
+build hosts/c/edges.c
 $out/edges
 
-build stress
+build hosts/c/stress.c
 $out/stress
 
-build bench
+build hosts/c/bench.c
 $out/bench
