@@ -61,18 +61,34 @@ The firmware has to:
 A call's time is at most linear in `capacity` and the length of `after`. On one x86-64 machine, submitting, issuing and completing a command took about 30 ns for a read, 70 to 100 ns for a write with 32 on the device, and 1.3 µs with a full table of writes to the same blocks (hosts/c/bench.c).
 
 ## What's proved
-- No command is issued before all that it depends on have completed, and the one that's issued is the oldest that may be.
-- No write is issued while an earlier write to any of its blocks is unfinished, whatever freezes and resumes come between.
-- A command that arrives during a freeze is parked, and isn't issued until `resume`.
+The proofs keep a history of every command that's been accepted, issued and completed since `new` (history.stet), which isn't in the built library. These hold after any sequence of calls, and bind any code that's added to change the table:
+- No command is lost. Each one that's accepted stays in the table, unchanged, until it completes.
+- No command is issued twice, and each is issued just as it was accepted. None completes twice, or without being issued.
+- No command is issued before all that it depends on have completed.
+- Writes to the same block are issued in the order they arrived, and one at a time, whatever freezes and resumes come between.
+- A freeze lasts until `resume`, and a command that arrives during it isn't issued before then.
+
+These are proved of each call:
+- A command with a good range and known dependencies is accepted whenever there's a free slot, until the tickets run out after 2^56 - 1 commands.
+- `issue_next` returns the oldest command that may start, and returns none only if there's no such command.
+- A completion is accepted exactly when it names a command that's issued and unfinished.
+- A refusal gives a true reason, and changes nothing.
 - The queue says `drained` exactly when it's frozen and nothing is in flight, and it then stays drained until `resume`.
-- A valid command is accepted whenever there's a free slot, until the tickets run out after 2^56 commands. It stays in the table unchanged until it completes, and is issued at most once.
-- A completion is accepted exactly when it names a command that's issued and unfinished. No refused call changes anything.
 - There's no deadlock: after `issue_next`, if anything is in flight then the device has a command to finish.
 - Past the deadline, `next_stuck` names every command in flight and no others.
-- No call allocates, frees, panics or loops forever.
+- No call panics or loops forever. The compiler also checks that none allocates or frees.
+
+drain.h lists the claims above each type and function. test/header.sh fails if it lists any as not proved.
+
+## Where the proofs stop
+- **They're about the Stet source.** The compiler and the generated C are trusted.
+- **The firmware has to do its part,** as listed under Use. The library can't tell whether it gives the device each command that `issue_next` returns, or only reports what the device has really finished. Calling `new` again forgets every command.
+- **A new export could call `resume`, or replace the whole queue,** without breaking a claim on the type. So each export that edits a queue also claims that it keeps the history and any freeze, and it's test/header.sh that sees that it does. One that calls `issue_next` or `complete` takes on the firmware's part for that call.
 
 ## What's only tested
-- Which reason a refusal gives.
-- The C interface. hosts/c/stress.c runs 200,000 commands from several threads through swaps and aborts, and checks the rules against its own records.
+- The C interface. hosts/c/stress.c runs 200,000 commands from several threads through swaps and aborts, and checks the rules against its own records. hosts/c/edges.c tries the widest values, long lists of dependencies and the refusals.
+- That the table can be moved with memcpy.
+- Which reason a refusal gives when several are true.
+- That no call needs more than 2 KB of stack, by the compiler's count.
 
-The library can't tell whether the firmware does its part, such as only reporting what the device has really finished.
+A call's time is measured, but no test or proof limits it. No rule is left to a check at run time. The generated C does stop the program if `after` points into the queue itself.

@@ -25,7 +25,7 @@ for call in $calls; do
   fi
 done
 
-# An export's claims are listed above it. One that can edit a queue takes a pointer that isn't const.
+# An export's claims are listed above it. If it can edit a queue, its pointer isn't const.
 awk '
   function need(term) {
     if (claims !~ "\n// - `(@|[a-z_]+\\.)" term "\\(old [a-z_]+\\)`") {
