@@ -175,6 +175,17 @@ test "a command can't depend on itself, on a later one or on ticket 0" {
   expect queue.submit_flush(2) == own_ticket
 }
 
+test "a dependency that's only just past the newest ticket is refused" {
+  var queue = Queue()
+  write = queue.submit_write(1, 0, 8)
+  expect queue.issue_all() == [1]
+  before = queue
+
+  unknown = write + u64(each(1, capacity - 1, capacity))
+  expect queue.submit_read(2, 0, 8, [unknown]) fails :unknown_dependency
+  expect queue.is_same_as(before)
+}
+
 test "a freeze drains what's in flight, in order, and parks the rest" {
   var queue = Queue()
   write = queue.submit_write(1, 0, 8)
