@@ -147,6 +147,10 @@ pub type Queue {
     arrival.job.ticket / capacity == at + 1
       and every earlier in arrival.after { earlier / capacity <= at }
   }
+  // No command is accepted with a dependency from the future, which would pass for a completed one.
+  claim every at, arrival in @history.accepted {
+    every earlier in arrival.after { at > 0 and earlier <= @history.accepted[at - 1].job.ticket }
+  }
   // Each command is valid, is in the slot that its ticket says, and only names earlier ones.
   claim every slot: Slot {
     if @used.has(slot) {
