@@ -18,7 +18,7 @@
 - A read or a write is refused if it has no blocks, or runs past block 2^64 - 1. The queue doesn't know the device's size.
 - Parked commands share the table with the rest, so a long freeze can fill it. Submissions are then refused as `full`, and the drain goes on.
 - A flush doesn't hold back later commands.
-- A dependency that has already completed is met. One that's 0, or from the future, is refused. A made-up ticket from the past counts as completed.
+- A dependency that has already completed is met. One that's 0, or from the future, is refused. A made-up ticket from the past is refused if its slot has had no later one, and otherwise counts as completed.
 - A drain has stalled once the time is later than the deadline, and not at it. It carries on, and says `drained` if it finishes late.
 - A second `freeze` is refused, and doesn't move the deadline. `resume` is refused unless the queue is frozen.
 - Aborting an update cancels nothing. A stuck command keeps its slot and holds back its dependents until the firmware reports it complete, as it would after resetting the device.

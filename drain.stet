@@ -35,7 +35,7 @@ pub type Ticks = u64
 pub type Refusal =
   // The range has no blocks, or runs past the largest block number.
   | bad_range
-  // A ticket in `after` can't have been given out yet, or is 0.
+  // A ticket in `after` was never given out.
   | unknown_dependency
   // Every slot is in use. Try again after a completion.
   | full
@@ -66,8 +66,9 @@ pub data Stuck { job: Job, is_issued: Bool }
 
 // The table. It holds no pointers, so it can be static, and can be moved with memcpy.
 pub type Queue {
-  // Only the slots in `used` mean anything, here and in the fields below.
+  // Each slot's latest command, whose ticket is 0 if it has never had one.
   jobs: [Job; capacity],
+  // The slots whose commands haven't completed. The fields below mean nothing for the others.
   used: SlotSet = SlotSet(),
   writes: SlotSet = SlotSet(),
   // For each command, the unfinished ones that it depends on.
@@ -150,6 +151,13 @@ pub type Queue {
   // No command is accepted with a dependency from the future, which would pass for a completed one.
   claim every at, arrival in @history.accepted {
     every earlier in arrival.after { at > 0 and earlier <= @history.accepted[at - 1].job.ticket }
+  }
+  // Each slot remembers the latest ticket that it has had.
+  claim every arrival in @history.accepted {
+    arrival.job.ticket <= @jobs[slot_of(arrival.job.ticket)].ticket
+  }
+  claim every slot: Slot {
+    @jobs[slot].ticket == 0 or @history.has_accepted(@jobs[slot])
   }
   // Each command is valid, is in the slot that its ticket says, and only names earlier ones.
   claim every slot: Slot {
@@ -578,9 +586,10 @@ inline fn Queue.is_frozen(self) -> Bool { @deadline is not none }
 
 inline fn Queue.in_flight(self) -> SlotSet { @used.without(@parked) }
 
-// A finished command leaves no record, so a made-up ticket from the past looks like one of those.
+// A slot only remembers its latest ticket, so an older one that's made up looks like a finished
+// command's.
 inline fn Queue.could_have_given(self, ticket: Ticket) -> Bool {
-  1 <= ticket / capacity <= @accepted_count
+  capacity <= ticket <= @jobs[slot_of(ticket)].ticket
 }
 
 inline fn Queue.holds(self, ticket: Ticket) -> Bool {

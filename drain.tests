@@ -186,6 +186,17 @@ test "a dependency that's only just past the newest ticket is refused" {
   expect queue.is_same_as(before)
 }
 
+test "a made-up ticket from the past is refused until its slot has had a later one" {
+  var queue = Queue()
+  made_up = queue.submit_read(1, 0, 1) + 2
+  _ = queue.submit_read(2, 0, 1)
+  expect queue.submit_flush(9, [made_up]) fails :unknown_dependency
+
+  expect slot_of(queue.submit_read(3, 0, 1)) == slot_of(made_up)
+  _ = queue.submit_flush(4, [made_up])
+  expect queue.issue_all() == [1, 2, 3, 4]
+}
+
 test "a freeze drains what's in flight, in order, and parks the rest" {
   var queue = Queue()
   write = queue.submit_write(1, 0, 8)

@@ -76,6 +76,10 @@ pub spec fn History.has_accepted(self, job: Job) -> Bool {
   any arrival in @accepted { arrival.job == job }
 }
 
+pub spec fn History.has_given(self, ticket: Ticket) -> Bool {
+  any arrival in @accepted { arrival.job.ticket == ticket }
+}
+
 pub spec fn History.has_issued(self, ticket: Ticket) -> Bool {
   any job in @issued { job.ticket == ticket }
 }

@@ -59,7 +59,7 @@ spec fn Queue.is_stuck(self, slot: Slot, now: Ticks) -> Bool {
 
 spec fn Queue.can_accept(self, command: Command, after: [Ticket]) -> Bool {
   command.is_valid()
-    and (every earlier in after { capacity <= earlier < (@accepted_count + 1) * capacity })
+    and (every earlier in after { capacity <= earlier <= @jobs[slot_of(earlier)].ticket })
     and (any slot: Slot { not @used.has(slot) })
     and @accepted_count < max_accepted
 }
@@ -68,9 +68,7 @@ spec fn Queue.can_accept(self, command: Command, after: [Ticket]) -> Bool {
 spec fn Queue.may_refuse(self, command: Command, after: [Ticket], reason: Refusal) -> Bool {
   match reason {
     :bad_range => command.kind is not :flush and not command.has_good_range()
-    :unknown_dependency => any earlier in after {
-      earlier < capacity or earlier >= (@accepted_count + 1) * capacity
-    }
+    :unknown_dependency => any earlier in after { not @history.has_given(earlier) }
     :full => every slot: Slot { @used.has(slot) }
     :out_of_tickets => (@accepted_count + 1) * capacity > u64.max_value()
     :not_issued | :already_frozen | :not_frozen => false
