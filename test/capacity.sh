@@ -1,9 +1,9 @@
 #!/bin/sh
 # README.md lets the firmware choose any multiple of 64 for the table's size. This builds a copy of
-# the library with one that isn't a power of two, and runs the C callers on it.
+# the library with the size that's given, or one that isn't a power of two, and runs the C callers.
 set -eu
 
-capacity=192
+capacity=${1:-192}
 
 copy=$(mktemp -d)
 trap 'rm -rf "$copy"' EXIT
