@@ -207,7 +207,8 @@ pub type Queue {
     }
   }
 
-const max_accepted = u64.max_value() / capacity
+// The last command's ticket has to fit in 64 bits, whichever slot it gets.
+const max_accepted = (u64.max_value() - (capacity - 1)) / capacity
 
 // Builds an empty queue in memory that the firmware provides.
 export fn Queue.new() -> Queue {

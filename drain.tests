@@ -93,6 +93,13 @@ test "tickets run out and never wrap" {
   expect queue.complete(last).tag == 1
 }
 
+test "the last ticket fits, even in the highest slot" {
+  var queue = Queue { ..Queue(), accepted_count: max_accepted - capacity }, last: Ticket = 0
+  for tag in 0..capacity { last = queue.submit_read(u64(tag), 0, 1) }
+  expect slot_of(last) == capacity - 1
+  expect u64.max_value() - last < capacity
+}
+
 test "overlapping writes go one at a time, in order, and the rest go ahead" {
   var queue = Queue()
   first = queue.submit_write(1, 0, 8)

@@ -70,7 +70,7 @@ spec fn Queue.may_refuse(self, command: Command, after: [Ticket], reason: Refusa
     :bad_range => command.kind is not :flush and not command.has_good_range()
     :unknown_dependency => any earlier in after { not @history.has_given(earlier) }
     :full => every slot: Slot { @used.has(slot) }
-    :out_of_tickets => (@accepted_count + 1) * capacity > u64.max_value()
+    :out_of_tickets => (@accepted_count + 1) * capacity + (capacity - 1) > u64.max_value()
     :not_issued | :already_frozen | :not_frozen => false
   }
 }

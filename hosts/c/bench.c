@@ -35,14 +35,14 @@ static void complete(uint64_t ticket) {
 
 // The device holds `depth` commands. Each turn completes one, and submits and issues another.
 static void time_steady(const char *name, int depth, bool is_write) {
-  uint64_t held[drain_capacity] = {0};
+  uint64_t held[drain_capacity] = {0}, *ticket = held;
   drain_Queue_new(&queue);
   double start = nanoseconds();
   for (uint64_t turn = 0; turn < COMMANDS; turn++) {
-    uint64_t *ticket = &held[turn & (depth - 1)];
     if (*ticket) complete(*ticket);
     submit(is_write, turn * 8);
     *ticket = issue();
+    if (++ticket == held + depth) ticket = held;
   }
 
   printf("%-42s %6.0f ns a command\n", name, (nanoseconds() - start) / COMMANDS);
