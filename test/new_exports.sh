@@ -54,3 +54,15 @@ expect_failure "drain_Queue_reset has to claim continues" "$project/test/header.
 
 add 'export fn Queue.abort(edit self) fails Refusal { @resume() }'
 expect_failure "drain_Queue_abort has to claim keeps_freeze" "$project/test/header.sh"
+
+# These keep every rule about the table, but lose a job, or call one done that the device still has.
+usual_claims='  claim @continues(old self)\n  claim @keeps_freeze(old self)\n'
+
+add "export fn Queue.skip(edit self) {\n$usual_claims\n  _ = @issue_next()\n}"
+expect_failure "drain_Queue_skip has to claim" "$project/test/header.sh"
+
+add "export fn Queue.time_out(edit self, ticket: Ticket) fails Refusal {
+$usual_claims
+  _ = @complete(ticket)
+}"
+expect_failure "drain_Queue_time_out has to claim" "$project/test/header.sh"
