@@ -83,7 +83,7 @@ drain.h lists the claims above each type and function. test/header.sh fails if i
 ## Where the proofs stop
 - **They're about the Stet source.** The compiler and the generated C are trusted.
 - **The firmware has to do its part,** as listed under Use. The library can't tell whether it gives the device each command that `issue_next` returns, or only reports what the device has really finished. Calling `new` again forgets every command.
-- **A new export could call `resume`, or replace the whole queue,** without breaking a claim on the type. So each export that edits a queue also claims that it keeps the history and any freeze, and it's test/header.sh that sees that it does. One that calls `issue_next` or `complete` takes on the firmware's part for that call.
+- **A new export could call `resume`, `issue_next` or `complete`, or replace the whole queue,** without breaking a claim on the type. So every other export that edits a queue also claims that it keeps the history and any freeze, and that it issues and completes nothing. test/header.sh sees that each has those claims.
 
 ## What's only tested
 - The C interface. hosts/c/stress.c runs 200,000 commands from several threads through swaps and aborts, and checks the rules against its own records. hosts/c/edges.c tries the widest values, long lists of dependencies and the refusals.

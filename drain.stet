@@ -20,9 +20,10 @@ claim never uses History.record_completion except [Queue.complete]
 claim never uses History.record_freeze except [Queue.freeze]
 claim never uses History.record_resume except [Queue.resume]
 
-// Each export that edits a queue claims `continues`, and each but `resume` claims `keeps_freeze`.
-// test/header.sh sees to that. `claim every method` would say it once, but drain.h lists a claim of
-// that form as not proved, even when it is.
+// Each export that edits a queue claims `continues`, each but `resume` claims `keeps_freeze`, and
+// each but `issue_next` and `complete` claims `leaves_device_alone`. test/header.sh sees to that.
+// `claim every method` would say it once, but drain.h lists a claim of that form as not proved,
+// even when it is.
 
 // Names one accepted command. A later command has a larger ticket, none is used twice, and none is
 // 0. The remainder by `capacity` is the command's slot, so a ticket is looked up in one step.
@@ -235,6 +236,7 @@ export fn Queue.submit_read(
 
   claim @continues(old self)
   claim @keeps_freeze(old self)
+  claim @leaves_device_alone(old self)
 
   spec command = Command { kind: :read, tag, first_block, block_count }
   claim succeeds == (old self).can_accept(command, after)
@@ -262,6 +264,7 @@ export fn Queue.submit_write(
 
   claim @continues(old self)
   claim @keeps_freeze(old self)
+  claim @leaves_device_alone(old self)
 
   spec command = Command { kind: :write, tag, first_block, block_count }
   claim succeeds == (old self).can_accept(command, after)
@@ -282,6 +285,7 @@ export fn Queue.submit_flush(edit self, tag: u64, after: [Ticket] = []) -> Ticke
 
   claim @continues(old self)
   claim @keeps_freeze(old self)
+  claim @leaves_device_alone(old self)
 
   spec command = Command { kind: :flush, tag }
   claim succeeds == (old self).can_accept(command, after)
@@ -479,6 +483,7 @@ export fn Queue.freeze(edit self, deadline: Ticks) fails Refusal {
 
   claim @continues(old self)
   claim @keeps_freeze(old self)
+  claim @leaves_device_alone(old self)
 
   claim fails == (old @deadline is not none)
   claim succeeds or fails :already_frozen
@@ -500,6 +505,7 @@ export fn Queue.resume(edit self) fails Refusal {
   claim never frees
 
   claim @continues(old self)
+  claim @leaves_device_alone(old self)
 
   claim fails == (old @deadline is none)
   claim succeeds or fails :not_frozen

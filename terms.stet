@@ -25,6 +25,13 @@ spec fn Queue.keeps_freeze(self, before: Queue) -> Bool {
   }
 }
 
+// No command has been issued or completed since `before`. The history can't tell whether it was the
+// firmware that called `issue_next` or `complete`, so every other export has to say that it didn't.
+spec fn Queue.leaves_device_alone(self, before: Queue) -> Bool {
+  identical(@history.issued, before.history.issued)
+    and identical(@history.completed, before.history.completed)
+}
+
 spec fn Queue.has_arrival(self, arrival: Arrival) -> Bool {
   slot = slot_of(arrival.job.ticket)
   @used.has(slot) and @jobs[slot] == arrival.job and @named[slot] == arrival.after

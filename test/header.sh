@@ -48,6 +48,7 @@ awk '
     editors++
     need("continues")
     if (name != "drain_Queue_resume") need("keeps_freeze")
+    if (name !~ /^drain_Queue_(issue_next|complete)$/) need("leaves_device_alone")
   }
 
   END {

@@ -59,10 +59,10 @@ expect_failure "drain_Queue_abort has to claim keeps_freeze" "$project/test/head
 usual_claims='  claim @continues(old self)\n  claim @keeps_freeze(old self)\n'
 
 add "export fn Queue.skip(edit self) {\n$usual_claims\n  _ = @issue_next()\n}"
-expect_failure "drain_Queue_skip has to claim" "$project/test/header.sh"
+expect_failure "drain_Queue_skip has to claim leaves_device_alone" "$project/test/header.sh"
 
 add "export fn Queue.time_out(edit self, ticket: Ticket) fails Refusal {
 $usual_claims
   _ = @complete(ticket)
 }"
-expect_failure "drain_Queue_time_out has to claim" "$project/test/header.sh"
+expect_failure "drain_Queue_time_out has to claim leaves_device_alone" "$project/test/header.sh"
