@@ -7,7 +7,7 @@ stet release --lib c --freestanding drain.stet -o dist
 cc -O2 -iquote dist hosts/c/demo.c dist/drain_rt.c dist/libdrain.a -o dist/demo
 dist/demo
 ```
-The demo runs one update that drains and one that stalls. test/hosts.sh builds and runs all the C callers in hosts/c/. To change the table's size, set `capacity` in slots.stet to another multiple of 64.
+The demo runs one update that drains and one that stalls. test/hosts.sh builds and runs all the C callers in hosts/c/. To change the table's size, set `capacity` in slots.stet to another multiple of 64, and build again. Its memory grows with the square of that: 1,024 slots take 170 KB. At 4,096 the tests run out of time, so the release needs `--no-tests`.
 
 ## Use
 ```c
@@ -54,11 +54,11 @@ Besides those in its `after`, a write depends on every earlier write to any of i
 The firmware has to:
 - **Make one call at a time.** The queue has no lock, so mask interrupts, and take a spinlock if several cores call.
 - **Save vector registers** in a handler that calls the library. It uses them, and on x86-64 that includes AVX2 if the processor has it.
-- **Leave enough stack.** `drain_stet_finishes_…` in drain.h gives each call's need, which is at most about 1.2 KB on x86-64.
+- **Leave enough stack.** `drain_stet_finishes_…` in drain.h gives each call's need, which is at most about 1.2 KB on x86-64 with 256 slots.
 - **Keep the table across the swap.** It may be moved with memcpy, but nothing checks its bytes, so both images need the same build of this library.
 - **Provide** `memmove`, `memset` and `memcmp`, on a 64-bit processor.
 
-A call's time is at most linear in `capacity` and the length of `after`. On one x86-64 machine, submitting, issuing and completing a command took about 30 ns for a read, 70 to 100 ns for a write with 32 on the device, and 1.3 µs with a full table of writes to the same blocks (hosts/c/bench.c).
+At worst, the time that `new` and `complete` take grows with the square of `capacity`. Other calls are at most linear in `capacity` and the length of `after`. On one x86-64 machine, submitting, issuing and completing a command took about 30 ns for a read, 70 to 100 ns for a write with 32 on the device, and 1.3 µs with a full table of writes to the same blocks (hosts/c/bench.c). With 1,024 slots, that last case took 10 to 20 µs.
 
 ## What's proved
 The proofs keep a history of every command that's been accepted, issued and completed since `new` (history.stet), which isn't in the built library. These hold after any sequence of calls, and bind any code that's added to change the table:
@@ -69,7 +69,7 @@ The proofs keep a history of every command that's been accepted, issued and comp
 - A freeze lasts until `resume`, and a command that arrives during it isn't issued before then.
 
 These are proved of each call:
-- A command with a good range and known dependencies is accepted whenever there's a free slot, until the tickets run out after 2^56 - 1 commands.
+- A command with a good range and known dependencies is accepted whenever there's a free slot, until the tickets run out after about 2^64 / `capacity` commands.
 - `issue_next` returns the oldest command that may start, and returns none only if there's no such command.
 - A completion is accepted exactly when it names a command that's issued and unfinished.
 - A refusal gives a true reason, and changes nothing.
@@ -89,6 +89,7 @@ drain.h lists the claims above each type and function. test/header.sh fails if i
 - The C interface. hosts/c/stress.c runs 200,000 commands from several threads through swaps and aborts, and checks the rules against its own records. hosts/c/edges.c tries the widest values, long lists of dependencies and the refusals.
 - That the table can be moved with memcpy.
 - Which reason a refusal gives when several are true.
-- That no call needs more than 2 KB of stack, by the compiler's count.
+- That no call needs more than 2 KB of stack with 256 slots, by the compiler's count.
+- That other table sizes build. A release proves the claims for its own size. test/capacity.sh tries 192, and slow/capacities.sh every size up to 1,024.
 
 A call's time is measured, but no test or proof limits it. No rule is left to a check at run time. The generated C does stop the program if `after` points into the queue itself.

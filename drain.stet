@@ -83,7 +83,7 @@ pub type Queue {
   // When the drain should be over. The queue is frozen for as long as it has one.
   deadline: Ticks? = none,
   accepted_count: u64 = 0,
-  // Each command's `after`, which only proofs need. It takes no memory.
+  // Each command's `after`, which only proofs need. A build keeps one unused byte for each.
   named: [ProofOnly<List<Ticket>>; capacity] = [proof_only([]); capacity],
   history: History,
 }

@@ -1,8 +1,8 @@
 // A record of all that the queue has told the firmware since boot. The table forgets a command
 // once it completes, so the rules about a command's whole life are stated on this.
 //
-// Only proofs read it, and it takes no memory or time. It's a module of its own so that the queue
-// can add to it, but can't rewrite it.
+// Only proofs read it, so it takes no time, and only a few unused bytes. It's a module of its own
+// so that the queue can add to it, but can't rewrite it.
 
 import ./drain { Job, Ticket, Ticks }
 
