@@ -1,9 +1,11 @@
 # Notes
 
 ## Open questions
+- **May the new image have a different build of this library?** Here it may not, and nothing checks. An image with another `capacity` misreads the table with no warning, and loses the parked commands. The alternative is a layout number in the table, and a call that the new image makes to check it.
 - **Should a read wait for an earlier write to the same blocks?** SPEC.md says that reads "may go ahead", and only orders writes. So here a read passes such a write, and may see the old data, as it may in NVMe. A write can pass an earlier read too. Firmware that wants them ordered names the earlier command as a dependency.
 - **Is a command that's accepted but not yet issued "in flight"?** Here it is, since SPEC.md counts a flush that still waits on writes. So a drain issues and finishes everything that was accepted before the freeze.
 - **Should a failed command release the ones that depend on it?** SPEC.md has no failures. Here any completion releases them, and it's for the firmware to fail a flush whose write failed.
+- **Should a wrong number in `after` always be refused?** Here it isn't, since the table forgets a command once it completes. So a tag that's passed by mistake may count as a finished command, and hold nothing back. The alternative is to refuse every ticket that isn't in the table, and have the firmware leave out those that have completed.
 
 ## Rules that must always hold
 1. No command is issued before every command that it depends on has completed.

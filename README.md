@@ -55,6 +55,8 @@ The firmware has to:
 - **Make one call at a time.** The queue has no lock, so mask interrupts, and take a spinlock if several cores call.
 - **Save vector registers** in a handler that calls the library. It uses them, and on x86-64 that includes AVX2 if the processor has it.
 - **Leave enough stack.** `drain_stet_finishes_…` in drain.h gives each call's need, which is at most about 1.2 KB on x86-64 with 256 slots.
+- **Use a clock that doesn't wrap or go back.** Widen a 32-bit counter to 64 bits, or a stall may never be reported.
+- **Put only real tickets in `after`.** Any other number, such as a tag, may pass for a command that has completed.
 - **Keep the table across the swap.** It may be moved with memcpy, but nothing checks its bytes, so both images need the same build of this library.
 - **Provide** `memmove`, `memset` and `memcmp`, on a 64-bit processor.
 
@@ -64,12 +66,12 @@ At worst, the time that `new` and `complete` take grows with the square of `capa
 The proofs keep a history of every command that's been accepted, issued and completed since `new` (history.stet), which isn't in the built library. These hold after any sequence of calls, and bind any code that's added to change the table:
 - No command is lost. Each one that's accepted stays in the table, unchanged, until it completes.
 - No command is issued twice, and each is issued just as it was accepted. None completes twice, or without being issued.
-- No command is issued before all that it depends on have completed.
+- No command is issued before all that it depends on have completed, and none is accepted that names a ticket from the future.
 - Writes to the same block are issued in the order they arrived, and one at a time, whatever freezes and resumes come between.
 - A freeze lasts until `resume`, and a command that arrives during it isn't issued before then.
 
 These are proved of each call:
-- A command with a good range and known dependencies is accepted whenever there's a free slot, until the tickets run out after about 2^64 / `capacity` commands.
+- A command with a good range, and only real tickets in `after`, is accepted whenever there's a free slot, until the tickets run out after about 2^64 / `capacity` commands.
 - `issue_next` returns the oldest command that may start, and returns none only if there's no such command.
 - A completion is accepted exactly when it names a command that's issued and unfinished.
 - A refusal gives a true reason, and changes nothing.
@@ -82,7 +84,7 @@ drain.h lists the claims above each type and function. test/header.sh fails if i
 
 ## Where the proofs stop
 - **They're about the Stet source.** The compiler and the generated C are trusted.
-- **The firmware has to do its part,** as listed under Use. The library can't tell whether it gives the device each command that `issue_next` returns, or only reports what the device has really finished. Calling `new` again forgets every command.
+- **The firmware has to do its part,** as listed under Use. The library can't tell whether it gives the device each command that `issue_next` returns, or only reports what the device has really finished. Calling `new` again forgets every command and gives out the same tickets again, so reset the device first.
 - **A new export could call `resume`, `issue_next` or `complete`, or replace the whole queue,** without breaking a claim on the type. So every other export that edits a queue also claims that it keeps the history and any freeze, and that it issues and completes nothing. test/header.sh sees that each has those claims.
 
 ## What's only tested
