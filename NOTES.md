@@ -1,11 +1,7 @@
 # Notes
 
 ## Open questions
-- **May the new image have a different build of this library?** Here it may not, and nothing checks. An image with another `capacity` misreads the table with no warning, and loses the parked commands. The alternative is a layout number in the table, and a call that the new image makes to check it.
-- **Should a read wait for an earlier write to the same blocks?** SPEC.md says that reads "may go ahead", and only orders writes. So here a read passes such a write, and may see the old data, as it may in NVMe. A write can pass an earlier read too. Firmware that wants them ordered names the earlier command as a dependency.
-- **Is a command that's accepted but not yet issued "in flight"?** Here it is, since SPEC.md counts a flush that still waits on writes. So a drain issues and finishes everything that was accepted before the freeze.
-- **Should a failed command release the ones that depend on it?** SPEC.md has no failures. Here any completion releases them, and it's for the firmware to fail a flush whose write failed.
-- **Should a wrong number in `after` always be refused?** Here it isn't, since the table forgets a command once it completes. So a tag that's passed by mistake may count as a finished command, and hold nothing back. The alternative is to refuse every ticket that isn't in the table, and have the firmware leave out those that have completed.
+None.
 
 ## Rules that must always hold
 1. No command is issued before every command that it depends on has completed.
@@ -15,13 +11,20 @@
 5. No command is lost or issued twice, and a completion counts only if it names a command that the device holds.
 6. Only the device can stall a drain, and past the deadline the queue names every command that's stuck.
 7. No call allocates, frees, crashes or hangs.
+8. If `can_take_over` says yes to a table that another image handed over, the new image carries on exactly as the old one would have, with no command lost, changed or reordered.
+9. `can_take_over` changes nothing, and never allocates, crashes or hangs, whatever the memory holds.
 
 ## Other rules
+- A read isn't ordered with writes unless one names the other. So it may pass an earlier write to the same blocks and see the old data, and a write may pass an earlier read.
+- A command that's accepted but not yet issued is in flight. So a drain issues and finishes everything that was accepted before the freeze.
+- Any completion releases the commands that depend on it. It's for the firmware to fail a flush whose write failed.
 - A read or a write is refused if it has no blocks, or runs past block 2^64 - 1. The queue doesn't know the device's size.
 - Parked commands share the table with the rest, so a long freeze can fill it. Submissions are then refused as `full`, and the drain goes on.
 - A flush doesn't hold back later commands.
-- A dependency that has already completed is met. One that's 0, or from the future, is refused. A made-up ticket from the past is refused if its slot has had no later one, and otherwise counts as completed.
+- A dependency that has already completed is met. One that's 0, or from the future, is refused. A made-up ticket from the past is refused if its slot has had no later one, and otherwise counts as completed, since firmware has to be able to name a command that has just finished.
 - A drain has stalled once the time is later than the deadline, and not at it. It carries on, and says `drained` if it finishes late.
 - A second `freeze` is refused, and doesn't move the deadline. `resume` is refused unless the queue is frozen.
 - Aborting an update cancels nothing. A stuck command keeps its slot and holds back its dependents until the firmware reports it complete, as it would after resetting the device.
 - A command that `resume` has released is in flight for the next freeze, even if it hasn't been issued.
+- A build's layout number is never 0. It changes with `capacity`, and with the table's bytes or their meaning, and with nothing else.
+- `can_take_over` says yes to a table that a build with the same number set up, whatever state it's in. What an earlier image left in the same memory doesn't count, and a table from before there were layout numbers gets a no.
