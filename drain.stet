@@ -9,6 +9,7 @@ must terminate
 
 import ./command { Command }
 import ./history { Arrival, History }
+import ./layout
 import ./slots { Slot, SlotSet, capacity }
 
 // Only the call that tells the firmware of an event may record it. So other code that changes the
