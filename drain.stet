@@ -9,7 +9,7 @@ must terminate
 
 import ./command { Command }
 import ./history { Arrival, History }
-import ./layout
+import ./layout { Stamp }
 import ./slots { Slot, SlotSet, capacity }
 
 // Only the call that tells the firmware of an event may record it. So other code that changes the
@@ -68,6 +68,8 @@ pub data Stuck { job: Job, is_issued: Bool }
 
 // The table. It holds no pointers, so it can be static, and can be moved with memcpy.
 pub type Queue {
+  // This has to come first, since `can_take_over` looks for it there.
+  stamp: Stamp = Stamp(),
   // Each slot's latest command, whose ticket is 0 if it has never had one.
   jobs: [Job; capacity],
   // The slots whose commands haven't completed. The fields below mean nothing for the others.

@@ -24,3 +24,38 @@ fn number_for(version: Version, slot_count: Capacity) -> u32 {
 
   u32(version * version_step + slot_count)
 }
+
+// The number with a mark beside it, so that other data is unlikely to pass for it. The mark is odd
+// because a table from before there were stamps begins with slot 0's ticket, which is even.
+const stamp_word = u64(layout_number) * 0x1_0000_0000 + 0xd7a1_5eb3
+
+// What a table begins with. It has to be at the very start in every build, so that setting up a
+// table always overwrites an earlier image's stamp. One word would say enough, but the compiler
+// moves fields whose size is a multiple of 64 bytes ahead of the rest.
+pub type Stamp { words: [u64; 8] }
+  // No code can give a table another build's stamp, or spoil its own.
+  claim every word in @words { word == stamp_word }
+
+pub inline fn Stamp.new() -> Stamp { Stamp { words: [stamp_word; 8] } }
+
+// Says whether a build with this one's layout number set up the table. The new image asks after the
+// swap, before any other call. The memory may hold anything, which is why it's passed as bytes.
+// Only the first 8 are read, so this doesn't notice a table that's damaged or cut short.
+export fn can_take_over(table: [u8]) -> Bool {
+  claim never allocates
+  claim never frees
+
+  claim result == (table.size >= 8 and table.load_le64(0) == stamp_word)
+
+  // Memory that's been cleared or erased never passes for a table.
+  claim if result {
+    any byte in table { byte != table[0] }
+  }
+
+  // Nor does one that begins with a ticket from slot 0, or with another build's number.
+  claim if result {
+    table.load_le64(0) % 64 != 0 and table.load_le32(4) == layout_number
+  }
+
+  table.le64(0) == stamp_word
+}

@@ -3,3 +3,15 @@ expect number_for(1, 256) == 1_000_256
 expect number_for(1, 320) == 1_000_320
 expect number_for(2, 256) == 2_000_256
 expect layout_number % version_step == capacity
+
+const stamp_bytes = stamp_word.le_bytes()
+
+test "only the stamp at the start counts" (rest: List<u8>) {
+  expect can_take_over(concat([stamp_bytes, rest]))
+  expect not can_take_over(concat([[u8(0); 8], stamp_bytes, rest]))
+}
+
+test "a stamp that's cut short, or wrong in any bit, gets a no" {
+  expect not can_take_over(stamp_bytes[..each(0..8)])
+  expect not can_take_over((stamp_word ^ (u64(1) << each(0..64))).le_bytes())
+}

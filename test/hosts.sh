@@ -27,6 +27,9 @@ diff hosts/c/demo.expected $out/demo.txt
 build hosts/c/edges.c
 $out/edges
 
+build hosts/c/take_over.c
+$out/take_over
+
 build hosts/c/stress.c
 $out/stress
 

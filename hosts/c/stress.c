@@ -138,6 +138,7 @@ static void swap_image(void) {
   drain_Queue *moved = queue == &tables[0] ? &tables[1] : &tables[0];
   memcpy(moved, queue, sizeof *queue);
   memset(queue, 0xff, sizeof *queue);
+  assert(drain_can_take_over((drain_Bytes){(const uint8_t *)moved, sizeof *moved}));
   queue = moved;
 }
 

@@ -1,0 +1,78 @@
+// Asks drain_can_take_over about this build's own tables, and about memory that holds no table.
+// No proof covers where the compiler puts the stamp, so this is what shows that it comes first.
+#undef NDEBUG
+#include <assert.h>
+#include <stdlib.h>
+#include <string.h>
+#include <sys/mman.h>
+#include <unistd.h>
+
+#include "drain.h"
+
+_Static_assert(drain_layout_number != 0, "the number is a constant, and isn't 0");
+
+static drain_Queue queue;
+static const drain_U64Slice no_dependencies = {0};
+
+// Asks about a copy that's read-only, and ends where the mapping does. So the check would crash if
+// it wrote anything, or read too far.
+static bool ask(const void *memory, size_t size) {
+  size_t page = sysconf(_SC_PAGESIZE), room = (size / page + 1) * page;
+  uint8_t *start = mmap(NULL, room + page, PROT_NONE, MAP_PRIVATE | MAP_ANONYMOUS, -1, 0);
+  assert(start != MAP_FAILED && mprotect(start, room, PROT_READ | PROT_WRITE) == 0);
+  uint8_t *copy = memcpy(start + room - size, memory, size);
+  assert(mprotect(start, room, PROT_READ) == 0);
+
+  bool answer = drain_can_take_over((drain_Bytes){copy, size});
+  assert(munmap(start, room + page) == 0);
+  return answer;
+}
+
+static void submit_write(uint64_t tag) {
+  drain_U64OrRefusal result = drain_Queue_submit_write(&queue, tag, tag % 64, 8, no_dependencies);
+  assert(result.kind == drain_U64OrRefusal_ok);
+}
+
+static void memory_with_no_table_gets_a_no(void) {
+  memset(&queue, 0, sizeof queue);
+  assert(!ask(&queue, sizeof queue));
+  memset(&queue, 0xff, sizeof queue);
+  assert(!ask(&queue, sizeof queue));
+
+  // Most of these sizes leave the bytes at an address that isn't aligned.
+  for (size_t round = 0; round < 200; round++) {
+    for (size_t at = 0; at < sizeof queue; at++) ((uint8_t *)&queue)[at] = rand();
+    assert(!ask(&queue, sizeof queue - round));
+    assert(!ask(&queue, round));
+  }
+
+  assert(!drain_can_take_over((drain_Bytes){NULL, 0}));
+}
+
+static void a_table_gets_a_yes_in_every_state(void) {
+  drain_Queue_new(&queue);
+  assert(ask(&queue, sizeof queue));
+
+  for (int tag = 0; tag < drain_capacity; tag++) submit_write(tag);
+  assert(drain_Queue_submit_flush(&queue, 0, no_dependencies).failed == drain_Refusal_full);
+  assert(ask(&queue, sizeof queue));
+
+  assert(drain_Queue_freeze(&queue, 500).kind == drain_NothingOrRefusal_ok);
+  assert(drain_Queue_status(&queue, 501) == drain_Status_stalled);
+  assert(ask(&queue, sizeof queue));
+
+  assert(drain_Queue_resume(&queue).kind == drain_NothingOrRefusal_ok);
+  for (int done = 0; done < 100000; done++) {
+    drain_JobOrNone next = drain_Queue_issue_next(&queue);
+    assert(next.is_some);
+    assert(drain_Queue_complete(&queue, next.value.ticket).kind == drain_CommandOrRefusal_ok);
+    submit_write(drain_capacity + done);
+  }
+
+  assert(ask(&queue, sizeof queue));
+}
+
+int main(void) {
+  memory_with_no_table_gets_a_no();
+  a_table_gets_a_yes_in_every_state();
+}
