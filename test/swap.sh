@@ -54,3 +54,8 @@ for name in larger smaller; do
   old/image park after_$name
   expect no $name/image ask after_$name
 done
+
+# test/layout.sh skips the proofs and firmware doesn't, so the two have to write the same bytes.
+build old trace release --no-tests
+build same trace
+expect "$(old/trace)" same/trace

@@ -1,0 +1,64 @@
+#!/bin/sh
+# Edits copies of the library, to see that test/layout.sh asks for a new layout number when an edit
+# changes the table's bytes or their meaning, and only then.
+set -eu
+. test/copies.sh
+
+start() {
+  cd "$work"
+  rm -rf copy
+  copy_source copy 256
+  cp -r "$project/test" copy
+  cd copy
+}
+
+expect_failure() {
+  if test/layout.sh > log.txt 2>&1 || ! grep -q "$1" log.txt; then
+    cat log.txt
+    diff "$project" . | grep '^[<>]'
+    echo "after that edit, expected test/layout.sh to say: $1"
+    exit 1
+  fi
+}
+
+# expect_caught FILE SED_SCRIPT
+expect_caught() {
+  start
+  edit "$1" "$2"
+  expect_failure "add 1 to layout_version"
+}
+
+# Two fields, or two cases, change places.
+expect_caught drain.stet 's/^  issued: Slot/  parked: Slot/; t; s/^  parked: Slot/  issued: Slot/'
+expect_caught drain.stet 's/^  writes: Slot/  blocked: Slot/; t; s/^  blocked: Slot/  writes: Slot/'
+expect_caught command.stet 's/tag: u64, first_block: u64 = 0/first_block: u64 = 0, tag: u64/'
+expect_caught command.stet 's/^\(pub type Kind =\) \([a-z]*\) | \([a-z]*\)/\1 \3 | \2/'
+
+# A new number, with its fingerprint on record, mends that.
+version=$(sed -n 's/^const layout_version = //p' layout.stet)
+edit layout.stet "s/^const layout_version = .*/const layout_version = $((version + 1))/"
+expect_failure "add this line"
+sed 's/.*: //' log.txt >> test/layouts.txt
+test/layout.sh
+
+# The declarations stay, and the bytes mean something else.
+expect_caught slots.stet 's|(slot % 64) }|(63 - slot % 64) }|; s|trailing_zeros|leading_zeros|
+  s|@word &= @word - 1|@word \&= ~bit(slot)|'
+expect_caught drain.stet 's/if now > deadline/if now >= deadline/'
+
+# The table holds something that no call uses yet, and is no larger.
+expect_caught drain.stet 's/^  history: History,/&\n  is_paused: Bool = false,/'
+expect_caught command.stet 's/block_count: u32 = 0 }/block_count: u32 = 0, drive: u8 = 0 }/'
+
+start
+edit command.stet 's/^pub type Kind = .*/& | trim/'
+edit drain.stet 's/^    :flush => @writes/    :flush | :trim => @writes/'
+expect_failure "add 1 to layout_version"
+
+# A comment, a call that only reads and a field's new name all keep the number.
+start
+edit drain.stet 's|^  parked: SlotSet|  // This is a new comment: One \| two.\n\n&|'
+printf '\nexport fn Queue.is_idle(self) -> Bool { @issued.is_empty() }\n' >> drain.stet
+edit drain.stet 's/accepted_count/arrival_count/g'
+edit terms.stet 's/accepted_count/arrival_count/g'
+test/layout.sh
