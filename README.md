@@ -1,5 +1,5 @@
 # drain
-A storage controller's command queue, for C firmware that has to swap in a new image while hosts keep sending commands. The firmware freezes the queue, lets the commands in flight drain, swaps, and resumes the commands that were parked meanwhile. The queue is one 18 KB struct with room for 256 commands, and needs no heap or C library.
+A storage controller's command queue, for C firmware that has to swap in a new image while hosts keep sending commands. The firmware freezes the queue, lets the commands in flight drain, swaps, and resumes the commands that were parked meanwhile. The queue is one 19 KB struct with room for 256 commands, and needs no heap or C library.
 
 ## Build and run
 ```sh
@@ -7,7 +7,7 @@ stet release --lib c --freestanding drain.stet -o dist
 cc -O2 -iquote dist hosts/c/demo.c dist/drain_rt.c dist/libdrain.a -o dist/demo
 dist/demo
 ```
-The demo runs one update that drains and one that stalls. test/hosts.sh builds and runs all the C callers in hosts/c/. To change the table's size, set `capacity` in slots.stet to another multiple of 64, and build again. Its memory grows with the square of that: 1,024 slots take 170 KB. At 4,096 the tests run out of time, so the release needs `--no-tests`.
+The demo runs four updates: one drains, one stalls, one is turned down and one is rolled back. The scripts in test/ build and run all the C callers in hosts/c/. To change the table's size, set `capacity` in slots.stet to another multiple of 64, and build again. Its memory grows with the square of that: 1,024 slots take 170 KB. At 4,096 the tests run out of time, so the release needs `--no-tests`.
 
 ## Use
 ```c
@@ -15,6 +15,9 @@ The demo runs one update that drains and one that stalls. test/hosts.sh builds a
 #include "drain.h"
 
 static drain_Queue queue;
+
+// Each image's header has its own build's number. This stands for the update's header.
+static const struct { uint32_t layout_number; } update = {drain_layout_number};
 
 int main(void) {
   drain_U64Slice no_dependencies = {0};
@@ -24,6 +27,9 @@ int main(void) {
   drain_U64OrRefusal write = drain_Queue_submit_write(&queue, 7, 100, 8, no_dependencies);
   if (write.kind != drain_U64OrRefusal_ok) return 1;
 
+  // The running image turns the update down, before it freezes, unless the numbers are equal.
+  if (update.layout_number != drain_layout_number) return 1;
+
   drain_Queue_freeze(&queue, 500);  // The deadline is on the firmware's own clock.
   drain_U64OrRefusal parked = drain_Queue_submit_read(&queue, 8, 0, 1, no_dependencies);
   if (parked.kind != drain_U64OrRefusal_ok) return 1;
@@ -32,7 +38,11 @@ int main(void) {
   drain_Queue_complete(&queue, job.value.ticket);        // The device has finished it.
   assert(drain_Queue_status(&queue, 20) == drain_Status_drained);
 
-  drain_Queue_resume(&queue);  // This comes after the swap.
+  // After the swap, the new image asks this first. On a no, it goes back to the old image.
+  drain_Bytes handed_over = {(const uint8_t *)&queue, sizeof queue};
+  if (!drain_can_take_over(handed_over)) return 1;
+
+  drain_Queue_resume(&queue);
   job = drain_Queue_issue_next(&queue);
   assert(job.is_some && job.value.command.tag == 8);
 }
@@ -57,10 +67,22 @@ The firmware has to:
 - **Leave enough stack.** `drain_stet_finishes_…` in drain.h gives each call's need, which is at most about 1.2 KB on x86-64 with 256 slots.
 - **Use a clock that doesn't wrap or go back.** Widen a 32-bit counter to 64 bits, or a stall may never be reported.
 - **Put only real tickets in `after`.** Any other number, such as a tag, may pass for a command that has completed.
-- **Keep the table across the swap.** It may be moved with memcpy, but nothing checks its bytes, so both images need the same build of this library.
+- **Keep the table across the swap.** See Swapping images, below.
 - **Provide** `memmove`, `memset` and `memcmp`, on a 64-bit processor.
 
 At worst, the time that `new` and `complete` take grows with the square of `capacity`. Other calls are at most linear in `capacity` and the length of `after`. On one x86-64 machine, submitting, issuing and completing a command took about 30 ns for a read, 70 to 100 ns for a write with 32 on the device, and 1.3 µs with a full table of writes to the same blocks (hosts/c/bench.c). With 1,024 slots, that last case took 10 to 20 µs.
+
+## Swapping images
+The new image may have another build of this library. Each build has a layout number, the constant `drain_layout_number`, which fits in 32 bits and is never 0. Builds with the same number can take over each other's tables. It changes with `capacity`, and with the table's bytes or their meaning, but not with an ordinary update.
+
+1. **Before it freezes,** the running image compares the number in the update's header with its own, and turns the update down if they differ.
+2. **Carry the table across the swap:** all `sizeof(drain_Queue)` bytes of it, as the old image counts them, along with their address and that size. The number is in the table, so nothing else has to travel. Keep it in memory that the new image's startup code doesn't clear or load over. It may be moved with memcpy, to any address that suits a `drain_Queue`.
+3. **Before any other call,** even `new`, the new image passes that address and size to `drain_can_take_over`. That says whether a build with the same number set the table up. It changes nothing, and is safe whatever the memory holds.
+4. **After a yes,** the new image uses the table, and calls `resume`. **After a no,** it leaves the memory alone, and the firmware goes back to the old image. That finds its table as it left it, and calls `resume`, and not `new`.
+
+Setting up a table overwrites the number of any earlier one at that address. A table from before there were layout numbers gets a no. There are two limits:
+- **Nothing converts a table** from one layout to another. To change the layout, stop the hosts, let every command finish, and have the new image start with `new`.
+- **The check isn't a checksum.** It only reads the first 8 bytes, so it says yes to a table that's damaged or cut short after those, or to an old copy of one.
 
 ## What's proved
 The proofs keep a history of every command that's been accepted, issued and completed since `new` (history.stet), which isn't in the built library. These hold after any sequence of calls, and bind any code that's added to change the table:
@@ -78,7 +100,10 @@ These are proved of each call:
 - The queue says `drained` exactly when it's frozen and nothing is in flight, and it then stays drained until `resume`.
 - There's no deadlock: after `issue_next`, if anything is in flight then the device has a command to finish.
 - Past the deadline, `next_stuck` names every command in flight and no others.
+- `can_take_over` says yes exactly when the bytes begin with this build's stamp, which holds its layout number. So it says no to cleared or erased memory, and to another number.
 - No call panics or loops forever. The compiler also checks that none allocates or frees.
+
+It's also proved that a table always has its own build's stamp, that a layout number is never 0, and that no two capacities or layout versions share one.
 
 drain.h lists the claims above each type and function. test/header.sh fails if it lists any as not proved.
 
@@ -90,6 +115,9 @@ drain.h lists the claims above each type and function. test/header.sh fails if i
 ## What's only tested
 - The C interface. hosts/c/stress.c runs 200,000 commands from several threads through swaps and aborts, and checks the rules against its own records. hosts/c/edges.c tries the widest values, long lists of dependencies and the refusals.
 - That the table can be moved with memcpy.
+- That the compiler puts the stamp at the start of the table, so that a table gets a yes from its own build (hosts/c/take_over.c).
+- That a new image carries on as the old one would have. test/swap.sh hands tables between separately built images.
+- That the layout number changes when it should. `layout_version` in layout.stet is set by hand, and test/layout.sh fails if the layout has changed without it. That looks at the fields' types, and at the table's bytes and the answers over a fixed series of calls, so it can miss a change of meaning that those calls don't reach.
 - Which reason a refusal gives when several are true.
 - That no call needs more than 2 KB of stack with 256 slots, by the compiler's count.
 - That other table sizes build. A release proves the claims for its own size. test/capacity.sh tries 192, and slow/capacities.sh every size up to 1,024.

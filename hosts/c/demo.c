@@ -1,5 +1,6 @@
-// Two firmware updates on a pretend controller. The first drains and swaps, and the second stalls
-// and is aborted. Real firmware makes these calls from its interrupt handlers, one at a time.
+// Four firmware updates on a pretend controller. The first drains and swaps, the second stalls and
+// is aborted, the third is turned down for its layout number, and the fourth is rolled back.
+// Real firmware makes these calls from its interrupt handlers, one at a time.
 #include <inttypes.h>
 #include <stdio.h>
 #include <stdlib.h>
@@ -10,6 +11,19 @@ static drain_Queue queue;
 static uint64_t now;
 
 static const drain_U64Slice no_dependencies = {0};
+
+// The demo has one build of the library, which stands for every image's. test/swap.sh has several.
+typedef struct {
+  uint32_t layout_number;  // This is in the image's header.
+  const void *table;       // This is where it looks for the table after the swap.
+} Image;
+
+static const drain_Queue other_memory;
+static const Image good_image = {drain_layout_number, &queue};
+static const Image other_layout = {drain_layout_number + 64, &queue};
+static const Image wrong_address = {drain_layout_number, &other_memory};
+
+static const Image *update;
 
 static void report(const char *event, drain_Command command) {
   static const char *const kinds[] = {
@@ -54,7 +68,14 @@ static void device_finishes(uint64_t ticket) {
   feed_device();
 }
 
-static void begin_update(uint64_t time_allowed) {
+// The running image makes the first check, before it freezes anything.
+static void begin_update(const Image *image, uint64_t time_allowed) {
+  if (image->layout_number != drain_layout_number) {
+    puts("turn down an update that has another layout number");
+    return;
+  }
+
+  update = image;
   if (drain_Queue_freeze(&queue, now + time_allowed).kind != drain_NothingOrRefusal_ok) abort();
   puts("freeze");
 }
@@ -63,6 +84,15 @@ static void end_update(const char *how) {
   puts(how);
   if (drain_Queue_resume(&queue).kind != drain_NothingOrRefusal_ok) abort();
   feed_device();
+}
+
+// The new image makes the second check, before any other call.
+static void swap_image(void) {
+  if (drain_can_take_over((drain_Bytes){update->table, sizeof queue})) {
+    end_update("the new image can take over: resume");
+  } else {
+    end_update("the new image can't take over: go back to the old one and resume");
+  }
 }
 
 static void list_stuck(void) {
@@ -82,7 +112,8 @@ static void timer_fires(uint64_t elapsed) {
       puts("still draining");
       break;
     case drain_Status_drained:
-      end_update("drained: swap the image and resume");
+      puts("drained: swap the image");
+      swap_image();
       break;
     case drain_Status_stalled:
       puts("stalled");
@@ -98,7 +129,7 @@ int main(void) {
   uint64_t write1 = host_writes(1, 0, 8);
   uint64_t flush2 = host_flushes(2);
 
-  begin_update(100);
+  begin_update(&good_image, 100);
   uint64_t write3 = host_writes(3, 16, 8);
   uint64_t write4 = host_writes(4, 20, 8);  // This overlaps write 3.
   uint64_t read5 = host_reads(5, 64, 8);
@@ -109,10 +140,18 @@ int main(void) {
   device_finishes(read5);
   device_finishes(read5);
 
-  begin_update(100);
+  begin_update(&good_image, 100);
   uint64_t read6 = host_reads(6, 64, 8);
   timer_fires(101);
   device_finishes(read6);
   device_finishes(write3);
   device_finishes(write4);
+
+  begin_update(&other_layout, 100);
+  device_finishes(host_reads(7, 64, 8));
+
+  begin_update(&wrong_address, 100);
+  uint64_t write8 = host_writes(8, 0, 8);
+  timer_fires(10);
+  device_finishes(write8);
 }

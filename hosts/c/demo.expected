@@ -5,7 +5,8 @@ freeze
   issue flush 2
 still draining
   complete flush 2
-drained: swap the image and resume
+drained: swap the image
+the new image can take over: resume
   issue write 3
   issue read 5
   complete read 5
@@ -20,3 +21,11 @@ abort the update and resume
   complete write 3
   issue write 4
   complete write 4
+turn down an update that has another layout number
+  issue read 7
+  complete read 7
+freeze
+drained: swap the image
+the new image can't take over: go back to the old one and resume
+  issue write 8
+  complete write 8
