@@ -73,7 +73,7 @@ pub type Queue {
   // Each slot's latest command, whose ticket is 0 if it has never had one.
   jobs: [Job; capacity],
   // The slots whose commands haven't completed. The fields below mean nothing for the others.
-  used: SlotSet = SlotSet(),
+  pending: SlotSet = SlotSet(),
   writes: SlotSet = SlotSet(),
   // For each command, the unfinished ones that it depends on.
   blockers: [SlotSet; capacity] = [SlotSet(); capacity],
@@ -138,7 +138,7 @@ pub type Queue {
   // The table only holds commands that were accepted and haven't completed, and knows which of them
   // are issued or parked.
   claim every slot: Slot {
-    if @used.has(slot) {
+    if @pending.has(slot) {
       ticket = @jobs[slot].ticket
       @history.has_accepted(@jobs[slot])
         and not @history.completed.has(ticket)
@@ -165,7 +165,7 @@ pub type Queue {
   }
   // Each command is valid, is in the slot that its ticket says, and only names earlier ones.
   claim every slot: Slot {
-    if @used.has(slot) {
+    if @pending.has(slot) {
       @jobs[slot].command.is_valid()
         and slot_of(@jobs[slot].ticket) == slot
         and 1 <= @jobs[slot].ticket / capacity <= @accepted_count
@@ -174,14 +174,14 @@ pub type Queue {
   }
   // The sets agree with the commands.
   claim every slot: Slot {
-    @writes.has(slot) == (@used.has(slot) and @jobs[slot].command.kind is :write)
+    @writes.has(slot) == (@pending.has(slot) and @jobs[slot].command.kind is :write)
   }
   claim every slot: Slot {
-    @blocked.has(slot) == (@used.has(slot) and not @blockers[slot].is_empty())
+    @blocked.has(slot) == (@pending.has(slot) and not @blockers[slot].is_empty())
   }
   claim every slot: Slot {
     every other: Slot {
-      if @used.has(slot) { @blockers[slot].has(other) == @waits_for(slot, other) }
+      if @pending.has(slot) { @blockers[slot].has(other) == @waits_for(slot, other) }
     }
   }
   claim every slot: Slot {
@@ -189,7 +189,7 @@ pub type Queue {
   }
   // Commands are only parked during a freeze, and are newer than all that are in flight.
   claim every slot: Slot {
-    if @parked.has(slot) { @used.has(slot) and @deadline is not none }
+    if @parked.has(slot) { @pending.has(slot) and @deadline is not none }
   }
   claim every slot: Slot {
     every other: Slot {
@@ -219,7 +219,7 @@ export fn Queue.new() -> Queue {
   claim never allocates
   claim never frees
 
-  claim result.used.is_empty() and result.deadline is none and result.accepted_count == 0
+  claim result.pending.is_empty() and result.deadline is none and result.accepted_count == 0
 
   unused = Job { ticket: 0, command: Command { kind: :flush, tag: 0 } }
   Queue { jobs: [unused; capacity], history: History() }
@@ -314,7 +314,7 @@ fn Queue.submit(edit self, command: Command, after: [Ticket]) -> Ticket fails Re
 
   if not command.is_valid() { fail :bad_range }
   if not after.all(earlier => @could_have_given(earlier)) { fail :unknown_dependency }
-  slot = @used.first_absent() else fail :full
+  slot = @pending.first_absent() else fail :full
   if @accepted_count >= max_accepted { fail :out_of_tickets }
 
   // Only old tickets have been issued or completed, so the new one hasn't.
@@ -325,7 +325,7 @@ fn Queue.submit(edit self, command: Command, after: [Ticket]) -> Ticket fails Re
   for done, earlier in after {
     invariant every other: Slot {
       blockers.has(other)
-        == (@used.has(other)
+        == (@pending.has(other)
           and (after[..done].has(@jobs[other].ticket) or command.must_follow(@jobs[other].command)))
     }
 
@@ -338,7 +338,7 @@ fn Queue.submit(edit self, command: Command, after: [Ticket]) -> Ticket fails Re
   @jobs[slot] = Job { ticket, command }
   @named[slot] = proof_only(after)
   @blockers[slot] = blockers
-  @used.add(slot)
+  @pending.add(slot)
   if command.kind is :write { @writes.add(slot) }
   if not blockers.is_empty() { @blocked.add(slot) }
   if @deadline is not none { @parked.add(slot) }
@@ -349,7 +349,7 @@ fn Queue.submit(edit self, command: Command, after: [Ticket]) -> Ticket fails Re
 inline fn Queue.writes_to_wait_for(self, command: Command) -> SlotSet {
   proved require command.is_valid()
   claim every slot: Slot {
-    result.has(slot) == (@used.has(slot) and command.must_follow(@jobs[slot].command))
+    result.has(slot) == (@pending.has(slot) and command.must_follow(@jobs[slot].command))
   }
 
   match command.kind {
@@ -409,7 +409,7 @@ export fn Queue.issue_next(edit self) -> Job? {
 
   // Of two writes to one block, the later waits for the earlier.
   prove every other: Slot {
-    if other != slot and @used.has(other) { @jobs[other].ticket != @jobs[slot].ticket }
+    if other != slot and @pending.has(other) { @jobs[other].ticket != @jobs[slot].ticket }
   }
 
   prove every other: Slot {
@@ -434,7 +434,7 @@ export fn Queue.complete(edit self, ticket: Ticket) -> Command fails Refusal {
   claim succeeds or fails :not_issued
   claim if succeeds {
     result == (old @jobs)[slot_of(ticket)].command
-      and not @used.has(slot_of(ticket))
+      and not @pending.has(slot_of(ticket))
       and @only_differs_at(old self, slot_of(ticket))
       and @deadline == old @deadline
       and @accepted_count == old @accepted_count
@@ -446,7 +446,7 @@ export fn Queue.complete(edit self, ticket: Ticket) -> Command fails Refusal {
   slot = slot_of(ticket)
   if not @holds(ticket) or not @issued.has(slot) { fail :not_issued }
 
-  @used.remove(slot)
+  @pending.remove(slot)
   @writes.remove(slot)
   @issued.remove(slot)
   @history.record_completion(ticket)
@@ -594,7 +594,7 @@ export fn Queue.next_stuck(self, now: Ticks, previous: Ticket) -> Stuck? {
 
 inline fn Queue.is_frozen(self) -> Bool { @deadline is not none }
 
-inline fn Queue.in_flight(self) -> SlotSet { @used.without(@parked) }
+inline fn Queue.in_flight(self) -> SlotSet { @pending.without(@parked) }
 
 // A slot only remembers its latest ticket, so an older one that's made up looks like a finished
 // command's.
@@ -603,7 +603,7 @@ inline fn Queue.could_have_given(self, ticket: Ticket) -> Bool {
 }
 
 inline fn Queue.holds(self, ticket: Ticket) -> Bool {
-  @used.has(slot_of(ticket)) and @jobs[slot_of(ticket)].ticket == ticket
+  @pending.has(slot_of(ticket)) and @jobs[slot_of(ticket)].ticket == ticket
 }
 
 inline fn Queue.oldest(self, candidates: SlotSet) -> Slot? {

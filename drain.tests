@@ -4,8 +4,8 @@ const deadline: Ticks = 1000
 fn Queue.is_same_as(self, other: Queue) -> Bool {
   (@jobs, @blockers, @deadline, @accepted_count)
       == (other.jobs, other.blockers, other.deadline, other.accepted_count)
-    and [@used, @writes, @blocked, @issued, @parked]
-      == [other.used, other.writes, other.blocked, other.issued, other.parked]
+    and [@pending, @writes, @blocked, @issued, @parked]
+      == [other.pending, other.writes, other.blocked, other.issued, other.parked]
 }
 
 // Issues all that may start, and returns their tags in order.

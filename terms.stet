@@ -34,20 +34,22 @@ spec fn Queue.leaves_device_alone(self, before: Queue) -> Bool {
 
 spec fn Queue.has_arrival(self, arrival: Arrival) -> Bool {
   slot = slot_of(arrival.job.ticket)
-  @used.has(slot) and @jobs[slot] == arrival.job and @named[slot] == arrival.after
+  @pending.has(slot) and @jobs[slot] == arrival.job and @named[slot] == arrival.after
 }
 
 spec fn Queue.will_write(self, slot: Slot, block: u64) -> Bool {
-  @used.has(slot) and @jobs[slot].command.writes_to(block)
+  @pending.has(slot) and @jobs[slot].command.writes_to(block)
 }
 
-spec fn Queue.is_in_flight(self, slot: Slot) -> Bool { @used.has(slot) and not @parked.has(slot) }
+spec fn Queue.is_in_flight(self, slot: Slot) -> Bool {
+  @pending.has(slot) and not @parked.has(slot)
+}
 
 // Whether the command in `slot` depends on an unfinished one in `other`.
 spec fn Queue.waits_for(self, slot: Slot, other: Slot) -> Bool {
   job = @jobs[slot]
   earlier = @jobs[other]
-  @used.has(other)
+  @pending.has(other)
     and earlier.ticket < job.ticket
     and (@named[slot].has(earlier.ticket) or job.command.must_follow(earlier.command))
 }
@@ -67,7 +69,7 @@ spec fn Queue.is_stuck(self, slot: Slot, now: Ticks) -> Bool {
 spec fn Queue.can_accept(self, command: Command, after: [Ticket]) -> Bool {
   command.is_valid()
     and (every earlier in after { capacity <= earlier <= @jobs[slot_of(earlier)].ticket })
-    and (any slot: Slot { not @used.has(slot) })
+    and (any slot: Slot { not @pending.has(slot) })
     and @accepted_count < max_accepted
 }
 
@@ -76,7 +78,7 @@ spec fn Queue.may_refuse(self, command: Command, after: [Ticket], reason: Refusa
   match reason {
     :bad_range => command.kind is not :flush and not command.has_good_range()
     :unknown_dependency => any earlier in after { not @history.has_given(earlier) }
-    :full => every slot: Slot { @used.has(slot) }
+    :full => every slot: Slot { @pending.has(slot) }
     :out_of_tickets => (@accepted_count + 1) * capacity + (capacity - 1) > u64.max_value()
     :not_issued | :already_frozen | :not_frozen => false
   }
@@ -91,8 +93,8 @@ spec fn Queue.has_added(
   after: [Ticket],
 ) -> Bool {
   slot = slot_of(ticket)
-  not before.used.has(slot)
-    and @used.has(slot)
+  not before.pending.has(slot)
+    and @pending.has(slot)
     and not @issued.has(slot)
     and @jobs[slot].ticket == ticket
     and @jobs[slot].command == command
@@ -109,7 +111,7 @@ spec fn Queue.only_differs_at(self, before: Queue, changed: Slot) -> Bool {
     if slot != changed {
       @jobs[slot] == before.jobs[slot]
         and @named[slot] == before.named[slot]
-        and @used.has(slot) == before.used.has(slot)
+        and @pending.has(slot) == before.pending.has(slot)
         and @issued.has(slot) == before.issued.has(slot)
         and @parked.has(slot) == before.parked.has(slot)
     }
