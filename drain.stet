@@ -39,16 +39,17 @@ pub type Refusal =
   | bad_range
   // A ticket in `after` was never given out.
   | unknown_dependency
-  // Every slot is in use. Try again after a completion.
+  // Every slot is in use. Try again after a completion, or after `collect`.
   | full
   // The 64-bit tickets have run out, which takes two centuries at ten million commands a second.
   | out_of_tickets
-  // The device doesn't hold this command: it's unknown, not issued yet or already complete.
+  // The device doesn't hold this command: it's unknown, not issued yet, complete or ended.
   | not_issued
   | already_frozen
   | not_frozen
 
-// A command is in flight from when it's accepted, or released by `resume`, until it completes.
+// A command is in flight from when it's accepted, or released by `resume`, until it completes or
+// ends.
 pub type Status =
   // The queue isn't frozen.
   | running
@@ -66,17 +67,36 @@ pub data Job { ticket: Ticket, command: Command }
 // for another stuck command, or for a call of `issue_next`.
 pub data Stuck { job: Job, is_issued: Bool }
 
+// The ways that a command can end, instead of completing.
+pub type End =
+  // The device had it, and the firmware called `fail`.
+  | failed
+  // The firmware called `cancel` before it was issued.
+  | cancelled
+  // It could no longer go ahead once another command had ended, so it was never issued.
+  | dropped
+
+// A command that has ended. Its cause is the ticket that was passed to the call that ended it,
+// which is its own unless it was dropped.
+pub data Ended { job: Job, end: End, cause: Ticket }
+
 // The table. It holds no pointers, so it can be static, and can be moved with memcpy.
 pub type Queue {
   // This has to come first, since `can_take_over` looks for it there.
   stamp: Stamp = Stamp(),
   // Each slot's latest command, whose ticket is 0 if it has never had one.
   jobs: [Job; capacity],
-  // The slots whose commands haven't completed. The fields below mean nothing for the others.
+  // The commands that have ended and haven't been collected, each with its end and its cause.
+  ended: SlotSet = SlotSet(),
+  ends: [End; capacity] = [:failed; capacity],
+  causes: [Ticket; capacity] = [0; capacity],
+  // The commands that haven't completed or ended. The fields below mean nothing for other slots.
   pending: SlotSet = SlotSet(),
   writes: SlotSet = SlotSet(),
-  // For each command, the unfinished ones that it depends on.
+  // For each command, the pending ones that it depends on.
   blockers: [SlotSet; capacity] = [SlotSet(); capacity],
+  // Which of its blockers it named. A bit means nothing once that slot has left `blockers`.
+  named_blockers: [SlotSet; capacity] = [SlotSet(); capacity],
   // The commands that have a blocker.
   blocked: SlotSet = SlotSet(),
   // The commands that the device holds.
@@ -220,6 +240,7 @@ export fn Queue.new() -> Queue {
   claim never frees
 
   claim result.pending.is_empty() and result.deadline is none and result.accepted_count == 0
+  claim result.ended.is_empty()
 
   unused = Job { ticket: 0, command: Command { kind: :flush, tag: 0 } }
   Queue { jobs: [unused; capacity], history: History() }
@@ -253,8 +274,8 @@ export fn Queue.submit_read(
   @submit(Command { kind: :read, tag, first_block, block_count }, after)
 }
 
-// Accepts a write. It also waits until every earlier write to any of its blocks has completed, and
-// not just been issued, since a device may reorder the commands that it holds.
+// Accepts a write. It also waits until every earlier write to any of its blocks has completed or
+// ended, and not just been issued, since a device may reorder the commands that it holds.
 export fn Queue.submit_write(
   edit self,
   tag: u64,
@@ -281,7 +302,8 @@ export fn Queue.submit_write(
   @submit(Command { kind: :write, tag, first_block, block_count }, after)
 }
 
-// Accepts a flush. It also waits until every earlier write has completed.
+// Accepts a flush. It also waits for every earlier write that's still pending, and is dropped if
+// one of those fails or is dropped.
 export fn Queue.submit_flush(edit self, tag: u64, after: [Ticket] = []) -> Ticket fails Refusal {
   claim never allocates
   claim never frees
@@ -314,30 +336,31 @@ fn Queue.submit(edit self, command: Command, after: [Ticket]) -> Ticket fails Re
 
   if not command.is_valid() { fail :bad_range }
   if not after.all(earlier => @could_have_given(earlier)) { fail :unknown_dependency }
-  slot = @pending.first_absent() else fail :full
+  slot = @pending.union(@ended).first_absent() else fail :full
   if @accepted_count >= max_accepted { fail :out_of_tickets }
 
   // Only old tickets have been issued or completed, so the new one hasn't.
   prove every job in @history.issued { job.ticket / capacity <= @accepted_count }
   prove every each in @history.completed { @history.has_issued(each) }
 
-  var blockers = @writes_to_wait_for(command)
+  var named_blockers = SlotSet()
   for done, earlier in after {
     invariant every other: Slot {
-      blockers.has(other)
-        == (@pending.has(other)
-          and (after[..done].has(@jobs[other].ticket) or command.must_follow(@jobs[other].command)))
+      named_blockers.has(other) == (@pending.has(other) and after[..done].has(@jobs[other].ticket))
     }
 
-    // One that has left the table has completed.
-    if @holds(earlier) { blockers.add(slot_of(earlier)) }
+    // One that has left the table counts as completed.
+    if @holds(earlier) { named_blockers.add(slot_of(earlier)) }
   }
+
+  blockers = @writes_to_wait_for(command).union(named_blockers)
 
   @accepted_count += 1
   ticket = @accepted_count * capacity + u64(slot)
   @jobs[slot] = Job { ticket, command }
   @named[slot] = proof_only(after)
   @blockers[slot] = blockers
+  @named_blockers[slot] = named_blockers
   @pending.add(slot)
   if command.kind is :write { @writes.add(slot) }
   if not blockers.is_empty() { @blocked.add(slot) }
@@ -421,7 +444,8 @@ export fn Queue.issue_next(edit self) -> Job? {
   @jobs[slot]
 }
 
-// Records that the device has finished a command, whether or not it worked, and returns it.
+// Records that the device has carried out a command, and returns it. If it didn't work, call
+// `fail`.
 export fn Queue.complete(edit self, ticket: Ticket) -> Command fails Refusal {
   claim never allocates
   claim never frees
@@ -443,9 +467,9 @@ export fn Queue.complete(edit self, ticket: Ticket) -> Command fails Refusal {
     identical(self, old self)
   }
 
-  slot = slot_of(ticket)
-  if not @holds(ticket) or not @issued.has(slot) { fail :not_issued }
+  if not @is_on_device(ticket) { fail :not_issued }
 
+  slot = slot_of(ticket)
   @pending.remove(slot)
   @writes.remove(slot)
   @issued.remove(slot)
@@ -476,6 +500,86 @@ export fn Queue.complete(edit self, ticket: Ticket) -> Command fails Refusal {
   }
 
   @jobs[slot].command
+}
+
+// Records that a command on the device has failed, and drops all that can no longer go ahead.
+// `collect` hands them back. The device must have let go of it, since a later write to the same
+// blocks may be issued next.
+export fn Queue.fail(edit self, ticket: Ticket) fails Refusal {
+  claim never allocates
+  claim never frees
+
+  claim @continues(old self)
+  claim @keeps_freeze(old self)
+
+  if not @is_on_device(ticket) { fail :not_issued }
+  @end(slot_of(ticket), :failed)
+}
+
+// Ends the command in `first`, and drops those that can't go ahead without it.
+fn Queue.end(edit self, first: Slot, end: End) {
+  ending = @ending_with(first, end)
+
+  var rest = ending.members()
+  while rest.next() is some(slot) {
+    decreases rest.work_left()
+
+    @ends[slot] = if slot == first { end } else { :dropped }
+    @causes[slot] = @jobs[first].ticket
+  }
+
+  @ended = @ended.union(ending)
+  @pending = @pending.without(ending)
+  @writes = @writes.without(ending)
+  @blocked = @blocked.without(ending)
+  @issued = @issued.without(ending)
+  @parked = @parked.without(ending)
+
+  // The others just stop waiting for these.
+  var waiters = @blocked.members()
+  while waiters.next() is some(waiter) {
+    decreases waiters.work_left()
+
+    @blockers[waiter] = @blockers[waiter].without(ending)
+    if @blockers[waiter].is_empty() { @blocked.remove(waiter) }
+  }
+}
+
+// Returns `first` and every command that would be dropped if it met this end. A chain may be as
+// long as the table, so this keeps a set of the commands to visit, and doesn't recurse.
+fn Queue.ending_with(self, first: Slot, end: End) -> SlotSet {
+  var ending = SlotSet(), visited = SlotSet()
+  ending.add(first)
+  while ending.without(visited).first() is some(slot) {
+    visited.add(slot)
+    slot_end = if slot == first { end } else { :dropped }
+    dropped = @blocked.without(ending).filter(waiter => @is_dropped_by(waiter, slot, slot_end))
+    ending = ending.union(dropped)
+  }
+
+  ending
+}
+
+// All the blockers that a flush didn't name are writes.
+inline fn Queue.is_dropped_by(self, waiter: Slot, other: Slot, end: End) -> Bool {
+  @blockers[waiter].has(other)
+    and (@named_blockers[waiter].has(other)
+      or (@jobs[waiter].command.kind is :flush and end is not :cancelled))
+}
+
+// Hands back the earliest accepted of the commands that have ended, and frees its slot. From then
+// on, naming it counts as naming a completed command. Returns none if there's nothing to collect.
+export fn Queue.collect(edit self) -> Ended? {
+  claim never allocates
+  claim never frees
+
+  claim @continues(old self)
+  claim @keeps_freeze(old self)
+  claim @leaves_device_alone(old self)
+
+  slot = try @oldest(@ended)
+  @ended.remove(slot)
+  Ended { job: @jobs[slot], end: @ends[slot], cause: @causes[slot] }
 }
 
 // Parks every command that arrives from now on. Those in flight are still issued, so that they can
@@ -604,6 +708,10 @@ inline fn Queue.could_have_given(self, ticket: Ticket) -> Bool {
 
 inline fn Queue.holds(self, ticket: Ticket) -> Bool {
   @pending.has(slot_of(ticket)) and @jobs[slot_of(ticket)].ticket == ticket
+}
+
+inline fn Queue.is_on_device(self, ticket: Ticket) -> Bool {
+  @holds(ticket) and @issued.has(slot_of(ticket))
 }
 
 inline fn Queue.oldest(self, candidates: SlotSet) -> Slot? {

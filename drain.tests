@@ -4,8 +4,9 @@ const deadline: Ticks = 1000
 fn Queue.is_same_as(self, other: Queue) -> Bool {
   (@jobs, @blockers, @deadline, @accepted_count)
       == (other.jobs, other.blockers, other.deadline, other.accepted_count)
-    and [@pending, @writes, @blocked, @issued, @parked]
-      == [other.pending, other.writes, other.blocked, other.issued, other.parked]
+    and (@named_blockers, @ends, @causes) == (other.named_blockers, other.ends, other.causes)
+    and [@ended, @pending, @writes, @blocked, @issued, @parked]
+      == [other.ended, other.pending, other.writes, other.blocked, other.issued, other.parked]
 }
 
 // Issues all that may start, and returns their tags in order.
@@ -13,6 +14,13 @@ fn Queue.issue_all(edit self) -> List<u64> {
   var tags = List<u64>()
   while @issue_next() is some(job) { tags.push(job.command.tag) }
   tags
+}
+
+// Collects all that have ended, and returns the tag, end and cause of each in order.
+fn Queue.collect_all(edit self) -> List<(u64, End, Ticket)> {
+  var found = List<(u64, End, Ticket)>()
+  while @collect() is some(ended) { found.push((ended.job.command.tag, ended.end, ended.cause)) }
+  found
 }
 
 // The tag of each stuck command, and whether the device has it.
@@ -320,4 +328,92 @@ test "an aborted update's deadline doesn't carry over" {
   expect queue.status(1) == :running
   queue.freeze(u64.max_value())
   expect queue.status(u64.max_value()) == :draining
+}
+
+test "a failed command is handed back once, as its own cause" {
+  var queue = Queue()
+  ticket = queue.submit_read(7, 100, 8)
+  expect queue.issue_all() == [7]
+  expect queue.collect() is none
+
+  queue.fail(ticket)
+  job = Job { ticket, command: Command { kind: :read, tag: 7, first_block: 100, block_count: 8 } }
+  expect queue.collect() == Ended { job, end: :failed, cause: ticket }
+  expect queue.collect() is none
+  expect queue.fail(ticket) fails :not_issued
+  expect queue.complete(ticket) fails :not_issued
+}
+
+test "a failed write drops its flush and those that name it, but not the next write" {
+  var queue = Queue()
+  write = queue.submit_write(1, 0, 8)
+  _ = queue.submit_flush(2)
+  read = queue.submit_read(3, 0, 8, [write])
+  _ = queue.submit_read(4, 0, 8, [read])
+  _ = queue.submit_write(5, 4, 8)
+  expect queue.issue_all() == [1]
+
+  queue.fail(write)
+  expect queue.issue_all() == [5]
+  expect queue.collect_all()
+    == [(1, :failed, write), (2, :dropped, write), (3, :dropped, write), (4, :dropped, write)]
+}
+
+test "a chain as long as the table is dropped, and keeps its slots until it's collected" {
+  var queue = Queue()
+  first = queue.submit_read(1, 0, 1)
+  var last = first
+  for tag in 2..=capacity { last = queue.submit_read(u64(tag), 0, 1, [last]) }
+  expect queue.issue_all() == [1]
+
+  queue.fail(first)
+  expect queue.issue_all().is_empty()
+  expect queue.submit_read(capacity + 1, 0, 1) fails :full
+  expect queue.collect() is some(Ended { end: :failed, job, .. }) and job.ticket == first
+  _ = queue.submit_read(capacity + 1, 0, 1)
+  expect queue.issue_all() == [capacity + 1]
+  expect queue.collect_all() == List.filled_by(capacity - 1, i => (u64(i + 2), End.dropped, first))
+}
+
+test "a chain is dropped and collected in order, even if it runs down through the slots" {
+  var queue = Queue(), reads = List<Ticket>(), chain = List<Ticket>()
+  for _ in 0..capacity { reads.push(queue.submit_read(0, 0, 1)) }
+  _ = queue.issue_all()
+  for tag, read in reads.reversed() {
+    _ = queue.complete(read)
+    chain.push(queue.submit_read(u64(tag), 0, 1, chain.last_items(1)))
+  }
+
+  expect queue.issue_all() == [0]
+  queue.fail(chain[0])
+  expect queue.collect_all().map(each => each.0) == List.filled_by(capacity, tag => u64(tag))
+}
+
+test "a dropped command's cause is the first of its dependencies to fail" {
+  var queue = Queue()
+  first = queue.submit_read(1, 0, 8)
+  second = queue.submit_read(2, 0, 8)
+  expect queue.issue_all() == [1, 2]
+  _ = queue.submit_read(3, 0, 8, [first, second])
+
+  queue.fail(second)
+  queue.fail(first)
+  expect queue.collect_all() == [(1, :failed, first), (2, :failed, second), (3, :dropped, second)]
+}
+
+test "a command isn't dropped for one that took over the slot of its dependency" {
+  var queue = Queue()
+  write = queue.submit_write(1, 0, 8)
+  named = queue.submit_read(2, 0, 8)
+  expect queue.issue_all() == [1, 2]
+  _ = queue.submit_write(3, 0, 8, [named])
+  _ = queue.complete(named)
+
+  newer = queue.submit_read(4, 0, 8)
+  expect slot_of(newer) == slot_of(named)
+  expect queue.issue_all() == [4]
+  queue.fail(newer)
+  queue.fail(write)
+  expect queue.issue_all() == [3]
+  expect queue.collect_all() == [(1, :failed, write), (4, :failed, newer)]
 }

@@ -37,6 +37,14 @@ pub inline fn SlotSet.remove(edit self, slot: Slot) {
   @words[slot / 64] &= ~bit(slot)
 }
 
+pub inline fn SlotSet.union(self, other: SlotSet) -> SlotSet {
+  claim every slot: Slot { result.has(slot) == (@has(slot) or other.has(slot)) }
+
+  var both = self
+  for index in 0..word_count { both.words[index] |= other.words[index] }
+  both
+}
+
 pub inline fn SlotSet.without(self, other: SlotSet) -> SlotSet {
   claim every slot: Slot { result.has(slot) == (@has(slot) and not other.has(slot)) }
 
@@ -63,6 +71,14 @@ pub inline fn SlotSet.filter(self, keep: pure fn(Slot) -> Bool) -> SlotSet {
   }
 
   kept
+}
+
+// Returns the lowest slot that's in the set.
+pub inline fn SlotSet.first(self) -> Slot? {
+  claim if result is some(slot) { @has(slot) } else { @is_empty() }
+
+  var rest = @members()
+  rest.next()
 }
 
 // Returns the lowest slot that isn't in the set.

@@ -14,13 +14,13 @@ spec fn starts_with<T: Exact>(items: [T], start: [T]) -> Bool {
   start.size <= items.size and identical(items[..start.size], start)
 }
 
-// If `before` was frozen, the freeze lasts, parked commands stay parked, and nothing more gets in
-// flight.
+// If `before` was frozen, the freeze lasts, parked commands stay parked unless they end, and
+// nothing more gets in flight.
 spec fn Queue.keeps_freeze(self, before: Queue) -> Bool {
   if before.deadline is none { return true }
 
   @deadline == before.deadline and every slot: Slot {
-    (@parked.has(slot) or not before.parked.has(slot))
+    (@parked.has(slot) or @ended.has(slot) or not before.parked.has(slot))
       and (before.is_in_flight(slot) or not @is_in_flight(slot))
   }
 }
@@ -36,6 +36,8 @@ spec fn Queue.has_arrival(self, arrival: Arrival) -> Bool {
   slot = slot_of(arrival.job.ticket)
   @pending.has(slot) and @jobs[slot] == arrival.job and @named[slot] == arrival.after
 }
+
+spec fn Queue.is_free(self, slot: Slot) -> Bool { not @pending.has(slot) and not @ended.has(slot) }
 
 spec fn Queue.will_write(self, slot: Slot, block: u64) -> Bool {
   @pending.has(slot) and @jobs[slot].command.writes_to(block)
@@ -69,7 +71,7 @@ spec fn Queue.is_stuck(self, slot: Slot, now: Ticks) -> Bool {
 spec fn Queue.can_accept(self, command: Command, after: [Ticket]) -> Bool {
   command.is_valid()
     and (every earlier in after { capacity <= earlier <= @jobs[slot_of(earlier)].ticket })
-    and (any slot: Slot { not @pending.has(slot) })
+    and (any slot: Slot { @is_free(slot) })
     and @accepted_count < max_accepted
 }
 
@@ -78,7 +80,7 @@ spec fn Queue.may_refuse(self, command: Command, after: [Ticket], reason: Refusa
   match reason {
     :bad_range => command.kind is not :flush and not command.has_good_range()
     :unknown_dependency => any earlier in after { not @history.has_given(earlier) }
-    :full => every slot: Slot { @pending.has(slot) }
+    :full => every slot: Slot { not @is_free(slot) }
     :out_of_tickets => (@accepted_count + 1) * capacity + (capacity - 1) > u64.max_value()
     :not_issued | :already_frozen | :not_frozen => false
   }
@@ -93,7 +95,7 @@ spec fn Queue.has_added(
   after: [Ticket],
 ) -> Bool {
   slot = slot_of(ticket)
-  not before.pending.has(slot)
+  before.is_free(slot)
     and @pending.has(slot)
     and not @issued.has(slot)
     and @jobs[slot].ticket == ticket
