@@ -47,6 +47,8 @@ pub type Refusal =
   | not_issued
   | already_frozen
   | not_frozen
+  // A command in `after` has failed, been cancelled or been dropped, and hasn't been collected.
+  | failed_dependency
 
 // A command is in flight from when it's accepted, or released by `resume`, until it completes or
 // ends.
@@ -336,6 +338,9 @@ fn Queue.submit(edit self, command: Command, after: [Ticket]) -> Ticket fails Re
 
   if not command.is_valid() { fail :bad_range }
   if not after.all(earlier => @could_have_given(earlier)) { fail :unknown_dependency }
+
+  // This comes before `full`, which invites a retry that would be accepted after a `collect`.
+  if after.any(earlier => @awaits_collection(earlier)) { fail :failed_dependency }
   slot = @pending.union(@ended).first_absent() else fail :full
   if @accepted_count >= max_accepted { fail :out_of_tickets }
 
@@ -708,6 +713,10 @@ inline fn Queue.could_have_given(self, ticket: Ticket) -> Bool {
 
 inline fn Queue.holds(self, ticket: Ticket) -> Bool {
   @pending.has(slot_of(ticket)) and @jobs[slot_of(ticket)].ticket == ticket
+}
+
+inline fn Queue.awaits_collection(self, ticket: Ticket) -> Bool {
+  @ended.has(slot_of(ticket)) and @jobs[slot_of(ticket)].ticket == ticket
 }
 
 inline fn Queue.is_on_device(self, ticket: Ticket) -> Bool {

@@ -417,3 +417,50 @@ test "a command isn't dropped for one that took over the slot of its dependency"
   expect queue.issue_all() == [3]
   expect queue.collect_all() == [(1, :failed, write), (4, :failed, newer)]
 }
+
+test "a failed command can't be named until it's collected, and holds back no new command" {
+  var queue = Queue()
+  failed = queue.submit_write(1, 0, 8)
+  expect queue.issue_all() == [1]
+  queue.fail(failed)
+
+  before = queue
+  expect queue.complete(failed) fails :not_issued
+  expect queue.fail(failed) fails :not_issued
+  expect queue.submit_read(9, 0, 8, [failed]) fails :failed_dependency
+  expect queue.is_same_as(before)
+
+  flush = queue.submit_flush(2)
+  write = queue.submit_write(3, 0, 8)
+  expect queue.fail(flush) fails :not_issued
+  expect queue.fail(write) fails :not_issued
+  expect queue.issue_all() == [2, 3]
+
+  expect queue.collect_all() == [(1, :failed, failed)]
+  _ = queue.submit_read(4, 0, 8, [failed])
+  expect queue.issue_all() == [4]
+}
+
+test "a full table doesn't hide a dependency that was dropped" {
+  var queue = Queue()
+  write = queue.submit_write(1, 0, 8)
+  flush = queue.submit_flush(2)
+  for _ in 2..capacity { _ = queue.submit_flush(3) }
+  expect queue.issue_all() == [1]
+  queue.fail(write)
+  expect queue.submit_read(4, 0, 8, [flush]) fails :failed_dependency
+}
+
+test "a completed command can be named while a failed one has its slot" {
+  var queue = Queue()
+  done = queue.submit_read(1, 0, 8)
+  expect queue.issue_all() == [1]
+  _ = queue.complete(done)
+
+  failed = queue.submit_read(2, 0, 8)
+  expect slot_of(failed) == slot_of(done)
+  expect queue.issue_all() == [2]
+  queue.fail(failed)
+  _ = queue.submit_read(3, 0, 8, [done])
+  expect queue.issue_all() == [3]
+}

@@ -71,16 +71,23 @@ spec fn Queue.is_stuck(self, slot: Slot, now: Ticks) -> Bool {
 spec fn Queue.can_accept(self, command: Command, after: [Ticket]) -> Bool {
   command.is_valid()
     and (every earlier in after { capacity <= earlier <= @jobs[slot_of(earlier)].ticket })
+    and not @names_uncollected(after)
     and (any slot: Slot { @is_free(slot) })
     and @accepted_count < max_accepted
 }
 
-// Whether the reason is a true one. If several are, any of them may be given.
+spec fn Queue.names_uncollected(self, after: [Ticket]) -> Bool {
+  any slot: Slot { @ended.has(slot) and after.has(@jobs[slot].ticket) }
+}
+
+// Whether the reason is a true one. If several are, any of them may be given, except that `full`
+// never hides a failed dependency.
 spec fn Queue.may_refuse(self, command: Command, after: [Ticket], reason: Refusal) -> Bool {
   match reason {
     :bad_range => command.kind is not :flush and not command.has_good_range()
     :unknown_dependency => any earlier in after { not @history.has_given(earlier) }
-    :full => every slot: Slot { not @is_free(slot) }
+    :failed_dependency => @names_uncollected(after)
+    :full => not @names_uncollected(after) and every slot: Slot { not @is_free(slot) }
     :out_of_tickets => (@accepted_count + 1) * capacity + (capacity - 1) > u64.max_value()
     :not_issued | :already_frozen | :not_frozen => false
   }
