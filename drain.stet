@@ -49,6 +49,10 @@ pub type Refusal =
   | not_frozen
   // A command in `after` has failed, been cancelled or been dropped, and hasn't been collected.
   | failed_dependency
+  // The device holds this command, so it can only complete or fail.
+  | on_device
+  // This command isn't waiting, parked or on the device: it's unknown, complete or ended.
+  | not_waiting
 
 // A command is in flight from when it's accepted, or released by `resume`, until it completes or
 // ends.
@@ -519,6 +523,21 @@ export fn Queue.fail(edit self, ticket: Ticket) fails Refusal {
 
   if not @is_on_device(ticket) { fail :not_issued }
   @end(slot_of(ticket), :failed)
+}
+
+// Takes back a command that's waiting or parked, and drops all that can no longer go ahead.
+// `collect` hands them back. A flush doesn't mind a cancelled write, unless it named it.
+export fn Queue.cancel(edit self, ticket: Ticket) fails Refusal {
+  claim never allocates
+  claim never frees
+
+  claim @continues(old self)
+  claim @keeps_freeze(old self)
+  claim @leaves_device_alone(old self)
+
+  if @is_on_device(ticket) { fail :on_device }
+  if not @holds(ticket) { fail :not_waiting }
+  @end(slot_of(ticket), :cancelled)
 }
 
 // Ends the command in `first`, and drops those that can't go ahead without it.

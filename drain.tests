@@ -427,6 +427,8 @@ test "a failed command can't be named until it's collected, and holds back no ne
   before = queue
   expect queue.complete(failed) fails :not_issued
   expect queue.fail(failed) fails :not_issued
+  expect queue.cancel(failed) fails :not_waiting
+  expect queue.cancel(0) fails :not_waiting
   expect queue.submit_read(9, 0, 8, [failed]) fails :failed_dependency
   expect queue.is_same_as(before)
 
@@ -463,4 +465,104 @@ test "a completed command can be named while a failed one has its slot" {
   queue.fail(failed)
   _ = queue.submit_read(3, 0, 8, [done])
   expect queue.issue_all() == [3]
+}
+
+test "those that waited for a cancelled write go on waiting for the others" {
+  var queue = Queue()
+  first = queue.submit_write(1, 0, 8)
+  second = queue.submit_write(2, 4, 8)
+  third = queue.submit_write(3, 6, 4)
+  fourth = queue.submit_write(4, 10, 2)
+  _ = queue.submit_flush(5)
+  expect queue.issue_all() == [1]
+
+  queue.cancel(second)
+  expect queue.issue_all() == [4]
+  _ = queue.complete(first)
+  expect queue.issue_all() == [3]
+
+  (sooner, later) = each((third, fourth), (fourth, third))
+  _ = queue.complete(sooner)
+  expect queue.issue_all().is_empty()
+  _ = queue.complete(later)
+  expect queue.issue_all() == [5]
+  expect queue.collect_all() == [(2, :cancelled, second)]
+}
+
+test "a flush is dropped with a write that's dropped, even if a cancel began it" {
+  var queue = Queue()
+  read = queue.submit_read(1, 0, 8)
+  write = queue.submit_write(2, 0, 8, [read])
+  _ = queue.submit_flush(3)
+  survivor = queue.submit_write(4, 0, 8)
+  _ = queue.submit_write(5, 0, 8, [write])
+
+  queue.cancel(read)
+  expect queue.issue_all() == [4]
+  _ = queue.complete(survivor)
+  expect queue.issue_all().is_empty()
+  expect queue.collect_all()
+    == [(1, :cancelled, read), (2, :dropped, read), (3, :dropped, read), (5, :dropped, read)]
+}
+
+test "a flush that named a cancelled write is dropped, and can't then be cancelled" {
+  var queue = Queue()
+  write = queue.submit_write(1, 0, 8)
+  flush = queue.submit_flush(2, [write])
+  _ = queue.submit_flush(3)
+
+  queue.cancel(write)
+  expect queue.cancel(flush) fails :not_waiting
+  expect queue.issue_all() == [3]
+  expect queue.collect_all() == [(1, :cancelled, write), (2, :dropped, write)]
+}
+
+test "a late cancel or failure doesn't end the command that has taken over the slot" {
+  var queue = Queue()
+  first = queue.submit_read(1, 0, 1)
+  queue.cancel(first)
+  expect queue.collect_all() == [(1, :cancelled, first)]
+
+  expect slot_of(queue.submit_read(2, 0, 1)) == slot_of(first)
+  expect queue.cancel(first) fails :not_waiting
+  expect queue.issue_all() == [2]
+  expect queue.cancel(first) fails :not_waiting
+  expect queue.fail(first) fails :not_issued
+}
+
+test "a stalled drain is rescued by failing its hung write" {
+  var queue = Queue()
+  hung = queue.submit_write(1, 0, 8)
+  flush = queue.submit_flush(2)
+  expect queue.issue_all() == [1]
+
+  queue.freeze(500)
+  _ = queue.submit_read(3, 0, 8, [hung])
+  _ = queue.submit_write(4, 0, 8)
+  parked = queue.submit_write(5, 100, 8)
+  expect queue.status(501) == :stalled
+  expect queue.stuck(501) == [(1, true), (2, false)]
+
+  before = queue
+  expect queue.cancel(hung) fails :on_device
+  expect queue.is_same_as(before)
+  queue.cancel(flush)
+  queue.cancel(parked)
+  expect queue.stuck(501) == [(1, true)]
+
+  queue.fail(hung)
+  expect queue.status(501) == :drained
+  expect queue.issue_all().is_empty()
+
+  // The new image may collect before it resumes, or after.
+  is_resumed_first = each(false, true)
+  if is_resumed_first { queue.resume() }
+  expect queue.collect_all()
+    == [(1, :failed, hung), (2, :cancelled, flush), (3, :dropped, hung), (5, :cancelled, parked)]
+  if not is_resumed_first {
+    expect queue.status(501) == :drained
+    queue.resume()
+  }
+
+  expect queue.issue_all() == [4]
 }

@@ -89,7 +89,7 @@ spec fn Queue.may_refuse(self, command: Command, after: [Ticket], reason: Refusa
     :failed_dependency => @names_uncollected(after)
     :full => not @names_uncollected(after) and every slot: Slot { not @is_free(slot) }
     :out_of_tickets => (@accepted_count + 1) * capacity + (capacity - 1) > u64.max_value()
-    :not_issued | :already_frozen | :not_frozen => false
+    :not_issued | :already_frozen | :not_frozen | :on_device | :not_waiting => false
   }
 }
 
