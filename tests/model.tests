@@ -3,12 +3,12 @@
 
 import random
 import ../command { Command, Kind }
-import ../drain { Job, Queue, Status, Stuck, Ticket }
+import ../drain { End, Ended, Job, Queue, Status, Stuck, Ticket }
 import ../slots { capacity }
 
 type Stage = parked | waiting | issued
 type Pending { job: Job, after: List<Ticket>, stage: Stage }
-type Model { pending: List<Pending> = [], deadline: u64? = none }
+type Model { pending: List<Pending> = [], ended: List<Ended> = [], deadline: u64? = none }
 
 fn blocks(command: Command) -> List<Int> {
   List.filled_by(Int(command.block_count), i => Int(command.first_block) + i)
@@ -36,6 +36,39 @@ fn Model.issue_next(edit self) -> Job? {
   none
 }
 
+fn Pending.is_dropped_by(self, other: Ended) -> Bool {
+  was_waited_for = other.job.command.kind == :write and other.job.ticket < @job.ticket
+  @after.has(other.job.ticket)
+    or (@job.command.kind == :flush and was_waited_for and other.end != :cancelled)
+}
+
+// A command only depends on earlier ones, so one pass in order of arrival follows every chain.
+fn Model.end(edit self, cause: Ticket, end: End) {
+  var ending = List<Ended>(), spared = List<Pending>()
+  for each in @pending {
+    if each.job.ticket == cause {
+      ending.push(Ended { job: each.job, end, cause })
+    } else if ending.any(other => each.is_dropped_by(other)) {
+      ending.push(Ended { job: each.job, end: :dropped, cause })
+    } else {
+      spared.push(each)
+    }
+  }
+
+  @pending = spared
+  @ended.append(ending)
+}
+
+fn Model.collect(edit self) -> Ended? {
+  @ended.remove(try @ended.find_min_by(each => each.job.ticket))
+}
+
+fn Model.stage_of(self, ticket: Ticket) -> Stage? {
+  @pending.first_where(each => each.job.ticket == ticket)?.stage
+}
+
+fn Model.is_full(self) -> Bool { @pending.size + @ended.size == capacity }
+
 fn Model.status(self, now: u64) -> Status {
   deadline = @deadline else return :running
   if @pending.all(each => each.stage == :parked) { return :drained }
@@ -58,6 +91,10 @@ type Step =
   | issue
   | finish_issued(u8)
   | complete_any(u8)
+  | fail_issued(u8)
+  | fail_any(u8)
+  | cancel(u8)
+  | collect
   | freeze(Small)
   | resume
   | tick
@@ -81,6 +118,11 @@ fn Pair.pick(self, choice: u8) -> Ticket {
   if @given.is_empty() { 0 } else { @given[@given.size - 1 - Int(choice) % @given.size] }
 }
 
+fn Pair.pick_issued(self, choice: u8) -> Ticket? {
+  issued = @model.pending.filter(each => each.stage == :issued)
+  if issued.is_empty() { none } else { issued[Int(choice) % issued.size].job.ticket }
+}
+
 fn Pair.submit(edit self, kind: Kind, first_block: u64, block_count: u32, after: [Ticket]) {
   tag = u64(@given.size)
   command = if kind == :flush {
@@ -93,7 +135,9 @@ fn Pair.submit(edit self, kind: Kind, first_block: u64, block_count: u32, after:
     expect submit_to(edit @queue, command, after) fails :bad_range
   } else if after.has(0) {
     expect submit_to(edit @queue, command, after) fails :unknown_dependency
-  } else if @model.pending.size == capacity {
+  } else if @model.ended.any(each => after.has(each.job.ticket)) {
+    expect submit_to(edit @queue, command, after) fails :failed_dependency
+  } else if @model.is_full() {
     expect submit_to(edit @queue, command, after) fails :full
   } else {
     ticket = submit_to(edit @queue, command, after)
@@ -110,6 +154,26 @@ fn Pair.complete(edit self, ticket: Ticket) {
     expect @queue.complete(ticket) == @model.pending.remove(at).job.command
   } else {
     expect @queue.complete(ticket) fails :not_issued
+  }
+}
+
+fn Pair.fail(edit self, ticket: Ticket) {
+  if @model.stage_of(ticket) == :issued {
+    @queue.fail(ticket)
+    @model.end(ticket, :failed)
+  } else {
+    expect @queue.fail(ticket) fails :not_issued
+  }
+}
+
+fn Pair.cancel(edit self, ticket: Ticket) {
+  match @model.stage_of(ticket) {
+    none => { expect @queue.cancel(ticket) fails :not_waiting }
+    some(:issued) => { expect @queue.cancel(ticket) fails :on_device }
+    some(:waiting | :parked) => {
+      @queue.cancel(ticket)
+      @model.end(ticket, :cancelled)
+    }
   }
 }
 
@@ -140,11 +204,12 @@ fn Pair.run(edit self, step: Step) {
     :submit(kind, first, count, after) =>
       @submit(kind, first, count, after.map(each => @pick(each)))
     :issue => { expect @queue.issue_next() == @model.issue_next() }
-    :finish_issued(choice) => {
-      issued = @model.pending.filter(each => each.stage == :issued)
-      if not issued.is_empty() { @complete(issued[Int(choice) % issued.size].job.ticket) }
-    }
+    :finish_issued(choice) => if @pick_issued(choice) is some(ticket) { @complete(ticket) }
     :complete_any(choice) => @complete(@pick(choice))
+    :fail_issued(choice) => if @pick_issued(choice) is some(ticket) { @fail(ticket) }
+    :fail_any(choice) => @fail(@pick(choice))
+    :cancel(choice) => @cancel(@pick(choice))
+    :collect => { expect @queue.collect() == @model.collect() }
     :freeze(allowed) => @freeze(@now + allowed)
     :resume => @resume()
     :tick => @now += 1
@@ -163,7 +228,8 @@ fn Pair.compare_stuck(self) {
   expect @queue.next_stuck(@now, previous) is none
 }
 
-// Whatever has happened, a device that works finishes every command.
+// Whatever has happened, a device that works finishes every command that hasn't ended, and the rest
+// can be collected.
 fn Pair.finish(edit self) {
   @resume()
   for _ in 0..@model.pending.size {
@@ -172,6 +238,7 @@ fn Pair.finish(edit self) {
   }
 
   expect @model.pending.is_empty()
+  for _ in 0..=@model.ended.size { @run(:collect) }
 }
 
 test "the queue agrees with the model" (steps: List<Step>) {
@@ -187,12 +254,20 @@ test "the queue agrees with the model" (steps: List<Step>) {
 // Generated lists are too short to fill the table.
 test "the queue agrees with the model as the table fills and empties" {
   var rng = random.new(each(1..=3)), pair = Pair {}, was_full = false
+  can_end = each(false, true)
   for turn in 0..24 * capacity {
     submit_share = if turn % (8 * capacity) < 4 * capacity { 60 } else { 10 }
     choice = u8(rng.below(256))
     if rng.below(100) < submit_share {
       after = if rng.below(4) == 0 { [pair.pick(choice)][..] } else { [] }
       pair.submit(Kind.all[rng.below(3)], u64(rng.below(200)), u32(rng.below(6)), after)
+    } else if can_end and rng.below(4) == 0 {
+      pair.run(match rng.below(20) {
+        0 => :fail_any(choice)
+        1 => :fail_issued(choice)
+        2..=6 => :cancel(choice)
+        else => :collect
+      })
     } else {
       pair.run(match rng.below(50) {
         0 => :freeze(3)
@@ -205,7 +280,7 @@ test "the queue agrees with the model as the table fills and empties" {
     }
 
     if turn % 100 == 0 { pair.compare_stuck() }
-    if pair.model.pending.size == capacity { was_full = true }
+    if pair.model.is_full() { was_full = true }
   }
 
   expect was_full
