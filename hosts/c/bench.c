@@ -1,11 +1,12 @@
-// Times a command from submission to completion, at a light load and on a full table.
+// Times a command from submission to completion, at a light load and on a full table, and then a
+// failure that drops a full table.
 #include <stdio.h>
 #include <stdlib.h>
 #include <time.h>
 
 #include "drain.h"
 
-enum { COMMANDS = 1 << 20 };
+enum { COMMANDS = 1 << 20, FAILURES = 1 << 10 };
 
 static drain_Queue queue;
 static const drain_U64Slice no_dependencies = {0};
@@ -61,10 +62,42 @@ static void time_backlog(const char *name, int stride) {
   printf("%-42s %6.0f ns a command\n", name, (nanoseconds() - start) / COMMANDS);
 }
 
+// Flushes fill the table behind a write, or reads that each name the one before. The write fails.
+static void time_failure(const char *name, bool is_chain) {
+  double failing = 0, collecting = 0;
+  drain_Queue_new(&queue);
+  for (int turn = 0; turn < FAILURES; turn++) {
+    submit(true, 0);
+    uint64_t write = issue(), last = write;
+    for (int i = 1; i < drain_capacity; i++) {
+      drain_U64OrRefusal result =
+          is_chain ? drain_Queue_submit_read(&queue, 0, 0, 8, (drain_U64Slice){&last, 1})
+                   : drain_Queue_submit_flush(&queue, 0, no_dependencies);
+      if (result.kind != drain_U64OrRefusal_ok) abort();
+      last = result.ok;
+    }
+
+    double start = nanoseconds();
+    if (drain_Queue_fail(&queue, write).kind != drain_NothingOrRefusal_ok) abort();
+    double middle = nanoseconds();
+    for (int i = 0; i < drain_capacity; i++) {
+      if (!drain_Queue_collect(&queue).is_some) abort();
+    }
+
+    failing += middle - start;
+    collecting += nanoseconds() - middle;
+  }
+
+  printf("%-42s %6.0f ns to fail, %.0f ns to collect each\n", name, failing / FAILURES,
+         collecting / FAILURES / drain_capacity);
+}
+
 int main(void) {
   time_steady("reads, 32 on the device", 32, false);
   time_steady("writes, 32 on the device", 32, true);
   time_steady("writes, a full table on the device", drain_capacity, true);
   time_backlog("writes, a full table ready to issue", 8);
   time_backlog("writes, a full table for the same blocks", 0);
+  time_failure("a write with a full table of flushes", false);
+  time_failure("a write with a full table in one chain", true);
 }
