@@ -78,6 +78,47 @@ static void wide_values_come_back_whole(void) {
   assert_same(complete(ticket), read);
 }
 
+static void assert_collects(uint64_t ticket, drain_Command command, drain_End end, uint64_t cause) {
+  drain_EndedOrNone next = drain_Queue_collect(&queue);
+  assert(next.is_some && next.value.job.ticket == ticket);
+  assert(next.value.end == end && next.value.cause == cause);
+  assert_same(next.value.job.command, command);
+}
+
+static void ended_commands_come_back_whole(void) {
+  boot();
+  assert(!drain_Queue_collect(&queue).is_some);
+  drain_Command write = {.kind = drain_Kind_write,
+                         .first_block = UINT64_MAX - UINT32_MAX + 1,
+                         .block_count = UINT32_MAX};
+  drain_Command flush = {.kind = drain_Kind_flush, .tag = UINT64_MAX};
+  uint64_t failed = write_blocks(write.first_block, write.block_count);
+  uint64_t cancelled = write_blocks(write.first_block, write.block_count);
+  uint64_t dropped = accepted(drain_Queue_submit_flush(&queue, flush.tag, no_dependencies));
+  issue(failed);
+
+  ASSERT_REFUSED(Nothing, drain_Queue_fail(&queue, failed + (1ull << 32)), not_issued);
+  ASSERT_REFUSED(Nothing, drain_Queue_fail(&queue, cancelled), not_issued);
+  ASSERT_REFUSED(Nothing, drain_Queue_cancel(&queue, cancelled + (1ull << 32)), not_waiting);
+  ASSERT_REFUSED(Nothing, drain_Queue_cancel(&queue, failed), on_device);
+  assert(drain_Queue_cancel(&queue, cancelled).kind == drain_NothingOrRefusal_ok);
+  assert(drain_Queue_fail(&queue, failed).kind == drain_NothingOrRefusal_ok);
+
+  // This names the failed command last, in a list that's much longer than the table.
+  enum { NAMES = 1 << 20 };
+  static uint64_t after[NAMES];
+  uint64_t pending = write_blocks(0, 1);
+  for (int i = 0; i < NAMES; i++) after[i] = i + 1 < NAMES ? pending : failed;
+  ASSERT_REFUSED(U64, drain_Queue_submit_flush(&queue, 0, (drain_U64Slice){after, NAMES}),
+                 failed_dependency);
+
+  assert_collects(failed, write, drain_End_failed, failed);
+  assert_collects(cancelled, write, drain_End_cancelled, cancelled);
+  assert_collects(dropped, flush, drain_End_dropped, failed);
+  assert(!drain_Queue_collect(&queue).is_some);
+  accepted(drain_Queue_submit_flush(&queue, 0, (drain_U64Slice){after, NAMES}));
+}
+
 static void writes_are_ordered_on_all_64_bits(void) {
   boot();
   uint64_t longest = write_blocks(UINT64_MAX - UINT32_MAX + 1, UINT32_MAX);
@@ -137,6 +178,7 @@ static void refusals_change_nothing(void) {
 
 int main(void) {
   wide_values_come_back_whole();
+  ended_commands_come_back_whole();
   writes_are_ordered_on_all_64_bits();
   a_command_waits_for_all_that_it_names();
   refusals_change_nothing();
