@@ -32,6 +32,10 @@ for name in same updated; do
   $name/image park from_$name
   expect yes old/image ask from_$name
   old/image resume from_$name
+
+  # Commands that have ended cross the swap too.
+  old/image rescue ended_$name
+  $name/image collect ended_$name
 done
 
 # Each capacity has its own number, which isn't 0.

@@ -13,7 +13,8 @@
 enum { MEMORY_SIZE = 1 << 16 };
 _Static_assert(sizeof(drain_Queue) <= MEMORY_SIZE, "the table has to fit");
 
-static const uint64_t first_blocks[] = {[1] = 0, [2] = 4, [3] = 100};
+static const uint64_t first_blocks[] = {[1] = 0, [2] = 4, [3] = 100, [4] = 0};
+static const drain_U64Slice no_dependencies = {0};
 
 static void *map_memory(const char *path, int protection) {
   int file = open(path, O_RDWR | O_CREAT, 0600);
@@ -23,14 +24,17 @@ static void *map_memory(const char *path, int protection) {
   return memory;
 }
 
+static uint64_t accepted(drain_U64OrRefusal result) {
+  assert(result.kind == drain_U64OrRefusal_ok);
+  return result.ok;
+}
+
 // Sets up a table, clearing nothing beyond it, then freezes it and parks three writes.
 static void park(drain_Queue *queue) {
   drain_Queue_new(queue);
   assert(drain_Queue_freeze(queue, 500).kind == drain_NothingOrRefusal_ok);
   for (int tag = 1; tag <= 3; tag++) {
-    drain_U64OrRefusal result =
-        drain_Queue_submit_write(queue, tag, first_blocks[tag], 8, (drain_U64Slice){0});
-    assert(result.kind == drain_U64OrRefusal_ok);
+    accepted(drain_Queue_submit_write(queue, tag, first_blocks[tag], 8, no_dependencies));
   }
 }
 
@@ -47,19 +51,65 @@ static void complete(drain_Queue *queue, uint64_t ticket) {
   assert(drain_Queue_complete(queue, ticket).kind == drain_CommandOrRefusal_ok);
 }
 
-// Takes over the table that `park` left, at another address, and runs its writes.
+// Moves a drained table to another address.
+static void take_over(drain_Queue *queue, const drain_Queue *handed_over) {
+  memcpy(queue, handed_over, sizeof *queue);
+  assert(drain_can_take_over((drain_Bytes){(const uint8_t *)queue, sizeof *queue}));
+  assert(drain_Queue_status(queue, 0) == drain_Status_drained);
+  assert(!drain_Queue_issue_next(queue).is_some);
+}
+
+// Takes over the table that `park` left, and runs its writes.
 static void resume(const drain_Queue *handed_over) {
   static drain_Queue queue;
-  memcpy(&queue, handed_over, sizeof queue);
-  assert(drain_can_take_over((drain_Bytes){(const uint8_t *)&queue, sizeof queue}));
-  assert(drain_Queue_status(&queue, 0) == drain_Status_drained);
-  assert(!drain_Queue_issue_next(&queue).is_some);
+  take_over(&queue, handed_over);
   assert(drain_Queue_resume(&queue).kind == drain_NothingOrRefusal_ok);
 
   uint64_t first = issue(&queue, 1), third = issue(&queue, 3);
   complete(&queue, third);
   complete(&queue, first);
   complete(&queue, issue(&queue, 2));
+  assert(!drain_Queue_issue_next(&queue).is_some);
+}
+
+// Sets up a table whose drain stalls, then cancels two commands and fails the hung write.
+static void rescue(drain_Queue *queue) {
+  drain_Queue_new(queue);
+  uint64_t hung = accepted(drain_Queue_submit_write(queue, 1, 0, 8, no_dependencies));
+  uint64_t flush = accepted(drain_Queue_submit_flush(queue, 2, no_dependencies));
+  issue(queue, 1);
+
+  assert(drain_Queue_freeze(queue, 500).kind == drain_NothingOrRefusal_ok);
+  accepted(drain_Queue_submit_read(queue, 3, 0, 8, (drain_U64Slice){&hung, 1}));
+  accepted(drain_Queue_submit_write(queue, 4, 0, 8, no_dependencies));
+  uint64_t parked = accepted(drain_Queue_submit_write(queue, 5, 100, 8, no_dependencies));
+  assert(drain_Queue_status(queue, 501) == drain_Status_stalled);
+
+  assert(drain_Queue_cancel(queue, flush).kind == drain_NothingOrRefusal_ok);
+  assert(drain_Queue_cancel(queue, parked).kind == drain_NothingOrRefusal_ok);
+  assert(drain_Queue_fail(queue, hung).kind == drain_NothingOrRefusal_ok);
+}
+
+static drain_Ended collect_one(drain_Queue *queue, uint64_t tag, drain_End end) {
+  drain_EndedOrNone next = drain_Queue_collect(queue);
+  assert(next.is_some && next.value.job.command.tag == tag && next.value.end == end);
+  assert((next.value.cause == next.value.job.ticket) == (end != drain_End_dropped));
+  return next.value;
+}
+
+// Takes over the table that `rescue` left, collects what ended, and runs the one write that didn't.
+static void collect(const drain_Queue *handed_over) {
+  static drain_Queue queue;
+  take_over(&queue, handed_over);
+  uint64_t hung = collect_one(&queue, 1, drain_End_failed).job.ticket;
+  collect_one(&queue, 2, drain_End_cancelled);
+  assert(collect_one(&queue, 3, drain_End_dropped).cause == hung);
+  collect_one(&queue, 5, drain_End_cancelled);
+  assert(!drain_Queue_collect(&queue).is_some);
+  assert(drain_Queue_status(&queue, 501) == drain_Status_drained);
+
+  assert(drain_Queue_resume(&queue).kind == drain_NothingOrRefusal_ok);
+  complete(&queue, issue(&queue, 4));
   assert(!drain_Queue_issue_next(&queue).is_some);
 }
 
@@ -74,8 +124,12 @@ int main(int count, char **words) {
     puts(drain_can_take_over(memory) ? "yes" : "no");
   } else if (count == 3 && strcmp(words[1], "resume") == 0) {
     resume(map_memory(words[2], PROT_READ));
+  } else if (count == 3 && strcmp(words[1], "rescue") == 0) {
+    rescue(map_memory(words[2], PROT_READ | PROT_WRITE));
+  } else if (count == 3 && strcmp(words[1], "collect") == 0) {
+    collect(map_memory(words[2], PROT_READ));
   } else {
-    fputs("usage: image number | park FILE | ask FILE | resume FILE\n", stderr);
+    fputs("usage: image number | image park|ask|resume|rescue|collect FILE\n", stderr);
     return 2;
   }
 }
