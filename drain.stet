@@ -2,13 +2,13 @@
 //
 // The queue has no lock, so the firmware has to make one call at a time.
 
-part terms
+part terms, lemmas
 
 must not panic
 must terminate
 
 import ./command { Command }
-import ./history { Arrival, History }
+import ./history { Arrival, Ending, History }
 import ./layout { Stamp }
 import ./slots { Slot, SlotSet, capacity }
 
@@ -18,11 +18,14 @@ claim never uses History.new except [Queue.new]
 claim never uses History.record_arrival except [Queue.submit]
 claim never uses History.record_issue except [Queue.issue_next]
 claim never uses History.record_completion except [Queue.complete]
+claim never uses History.record_end except [Queue.fail, Queue.cancel]
+claim never uses History.record_collection except [Queue.collect]
 claim never uses History.record_freeze except [Queue.freeze]
 claim never uses History.record_resume except [Queue.resume]
 
-// Each export that edits a queue claims `continues`, each but `resume` claims `keeps_freeze`, and
-// each but `issue_next` and `complete` claims `leaves_device_alone`. test/header.sh sees to that.
+// Each export that edits a queue claims `continues`, each but `resume` claims `keeps_freeze`, each
+// but `issue_next` and `complete` claims `leaves_device_alone`, and each but `fail`, `cancel` and
+// `collect` claims `leaves_ends_alone`. test/header.sh sees to that.
 // `claim every method` would say it once, but drain.h lists a claim of that form as not proved,
 // even when it is.
 
@@ -116,9 +119,57 @@ pub type Queue {
   named: [ProofOnly<List<Ticket>>; capacity] = [proof_only([]); capacity],
   history: History,
 }
-  // No command is lost: each that was ever accepted has completed, or is in the table unchanged.
+  // No command is lost: each that was ever accepted has completed, has been collected, or is in the
+  // table unchanged.
   claim every arrival in @history.accepted {
-    @history.completed.has(arrival.job.ticket) or @has_arrival(arrival)
+    @history.has_finished(arrival.job.ticket) or @has_arrival(arrival)
+  }
+  claim every ending in @history.ended {
+    @history.has_accepted(ending.job)
+      and (@history.collected.has(ending.job.ticket) or @has_uncollected(ending.job))
+  }
+  // No command comes back twice: it's only collected once, after it has ended, and one that has
+  // ended never completes.
+  claim every ticket in @history.collected {
+    @history.times_collected(ticket) == 1 and @history.has_ended(ticket)
+  }
+  claim every ending in @history.ended { not @history.completed.has(ending.job.ticket) }
+  // A command only ends in one way.
+  claim every ending in @history.ended {
+    every other in @history.ended {
+      if ending.job.ticket == other.job.ticket { ending == other }
+    }
+  }
+  // A failed command was issued, and a cancelled or dropped one never is.
+  claim every ending in @history.ended {
+    @history.has_issued(ending.job.ticket) == (ending.end is :failed)
+  }
+  // No command is dropped without a reason, whose cause it shares. Any other is its own cause.
+  claim every ending in @history.ended {
+    every arrival in @history.accepted {
+      if ending.end is :dropped and arrival.job == ending.job {
+        any other in @history.ended { arrival.is_dropped_by(other) and other.cause == ending.cause }
+      }
+    }
+  }
+  claim every ending in @history.ended {
+    ending.end is :dropped or ending.cause == ending.job.ticket
+  }
+  // A command that has a reason to be dropped has ended, and is never issued.
+  claim every arrival in @history.accepted {
+    every ending in @history.ended {
+      if arrival.is_dropped_by(ending) {
+        @history.has_ended(arrival.job.ticket) and not @history.has_issued(arrival.job.ticket)
+      }
+    }
+  }
+  // No command is accepted that names one that has ended, unless that has been collected.
+  claim every arrival in @history.accepted {
+    every ending in @history.ended {
+      if arrival.after.has(ending.job.ticket) and ending.came_before(arrival.job) {
+        @history.collected.has(ending.job.ticket)
+      }
+    }
   }
   // No command is issued twice, and each is issued just as it was accepted.
   claim every job in @history.issued {
@@ -128,21 +179,24 @@ pub type Queue {
   claim every ticket in @history.completed {
     @history.times_completed(ticket) == 1 and @history.has_issued(ticket)
   }
-  // No command is issued before all that it depends on have completed.
+  // No command is issued before all that it depends on have completed or ended.
   claim every later in @history.accepted {
     every earlier in @history.accepted {
       if @history.has_issued(later.job.ticket) and later.depends_on(earlier.job) {
-        @history.completed.has(earlier.job.ticket)
+        @history.has_finished(earlier.job.ticket)
       }
     }
   }
-  // A flush never tells a host that its data is safe while an earlier write is unfinished.
+  // A flush never tells a host that its data is safe unless each earlier write has completed, was
+  // cancelled, or had already ended when the flush arrived.
   claim every job in @history.issued {
     every earlier in @history.accepted {
       if job.command.kind is :flush
           and earlier.job.command.kind is :write
           and earlier.job.ticket < job.ticket {
-        @history.completed.has(earlier.job.ticket)
+        @history.completed.has(earlier.job.ticket) or any ending in @history.ended {
+          ending.job == earlier.job and (ending.end is :cancelled or ending.came_before(job))
+        }
       }
     }
   }
@@ -161,17 +215,26 @@ pub type Queue {
   claim every ticket in @history.parked {
     @deadline is not none and not @history.has_issued(ticket)
   }
-  // The table only holds commands that were accepted and haven't completed, and knows which of them
-  // are issued or parked.
+  // The pending commands were accepted and haven't completed or ended, and the table knows which of
+  // them are issued or parked.
   claim every slot: Slot {
     if @pending.has(slot) {
       ticket = @jobs[slot].ticket
       @history.has_accepted(@jobs[slot])
-        and not @history.completed.has(ticket)
+        and not @history.has_finished(ticket)
         and @issued.has(slot) == @history.has_issued(ticket)
         and @parked.has(slot) == @history.parked.has(ticket)
     }
   }
+  // Those that wait to be collected ended just as the table says, and haven't been collected yet.
+  claim every slot: Slot {
+    if @ended.has(slot) {
+      slot_of(@jobs[slot].ticket) == slot
+        and @history.has_ended_as(@jobs[slot], @ends[slot], @causes[slot])
+        and not @history.collected.has(@jobs[slot].ticket)
+    }
+  }
+  claim every ending in @history.ended { ending.accepted_count <= @accepted_count }
   // Tickets rise in order of arrival, so none is used twice, and a command only names earlier ones.
   claim @history.accepted.size == @accepted_count
   claim every at, arrival in @history.accepted {
@@ -208,6 +271,13 @@ pub type Queue {
   claim every slot: Slot {
     every other: Slot {
       if @pending.has(slot) { @blockers[slot].has(other) == @waits_for(slot, other) }
+    }
+  }
+  claim every slot: Slot {
+    every other: Slot {
+      if @pending.has(slot) and @blockers[slot].has(other) {
+        @named_blockers[slot].has(other) == @named[slot].has(@jobs[other].ticket)
+      }
     }
   }
   claim every slot: Slot {
@@ -267,6 +337,7 @@ export fn Queue.submit_read(
   claim @continues(old self)
   claim @keeps_freeze(old self)
   claim @leaves_device_alone(old self)
+  claim @leaves_ends_alone(old self)
 
   spec command = Command { kind: :read, tag, first_block, block_count }
   claim succeeds == (old self).can_accept(command, after)
@@ -295,6 +366,7 @@ export fn Queue.submit_write(
   claim @continues(old self)
   claim @keeps_freeze(old self)
   claim @leaves_device_alone(old self)
+  claim @leaves_ends_alone(old self)
 
   spec command = Command { kind: :write, tag, first_block, block_count }
   claim succeeds == (old self).can_accept(command, after)
@@ -317,6 +389,7 @@ export fn Queue.submit_flush(edit self, tag: u64, after: [Ticket] = []) -> Ticke
   claim @continues(old self)
   claim @keeps_freeze(old self)
   claim @leaves_device_alone(old self)
+  claim @leaves_ends_alone(old self)
 
   spec command = Command { kind: :flush, tag }
   claim succeeds == (old self).can_accept(command, after)
@@ -400,6 +473,7 @@ export fn Queue.issue_next(edit self) -> Job? {
 
   claim @continues(old self)
   claim @keeps_freeze(old self)
+  claim @leaves_ends_alone(old self)
 
   claim if result is some(job) {
     slot = slot_of(job.ticket)
@@ -461,6 +535,7 @@ export fn Queue.complete(edit self, ticket: Ticket) -> Command fails Refusal {
 
   claim @continues(old self)
   claim @keeps_freeze(old self)
+  claim @leaves_ends_alone(old self)
 
   claim succeeds == old (any slot: Slot { @issued.has(slot) and @jobs[slot].ticket == ticket })
   claim succeeds == (old @history).is_on_device(ticket)
@@ -520,6 +595,11 @@ export fn Queue.fail(edit self, ticket: Ticket) fails Refusal {
 
   claim @continues(old self)
   claim @keeps_freeze(old self)
+  claim @leaves_device_alone(old self)
+
+  claim succeeds == (old @history).is_on_device(ticket)
+  claim succeeds or fails :not_issued
+  claim if succeeds { @has_ended(old self, ticket, :failed) } else { identical(self, old self) }
 
   if not @is_on_device(ticket) { fail :not_issued }
   @end(slot_of(ticket), :failed)
@@ -535,6 +615,15 @@ export fn Queue.cancel(edit self, ticket: Ticket) fails Refusal {
   claim @keeps_freeze(old self)
   claim @leaves_device_alone(old self)
 
+  spec before = old @history
+  claim succeeds
+    == (before.has_given(ticket) and not before.has_issued(ticket) and not before.has_ended(ticket))
+  claim if fails reason {
+    reason == if before.is_on_device(ticket) { :on_device } else { :not_waiting }
+  }
+
+  claim if succeeds { @has_ended(old self, ticket, :cancelled) } else { identical(self, old self) }
+
   if @is_on_device(ticket) { fail :on_device }
   if not @holds(ticket) { fail :not_waiting }
   @end(slot_of(ticket), :cancelled)
@@ -542,15 +631,58 @@ export fn Queue.cancel(edit self, ticket: Ticket) fails Refusal {
 
 // Ends the command in `first`, and drops those that can't go ahead without it.
 fn Queue.end(edit self, first: Slot, end: End) {
+  proved require @pending.has(first)
+  proved require end == if @issued.has(first) { :failed } else { :cancelled }
+
+  claim @continues(old self)
+  claim @keeps_freeze(old self)
+  claim @has_ended(old self, @jobs[first].ticket, end)
+
   ending = @ending_with(first, end)
+  cause = @jobs[first].ticket
+
+  prove every each: Slot {
+    if ending.has(each) {
+      @pending.has(each) and (each == first or not @issued.has(each))
+    }
+  }
 
   var rest = ending.members()
   while rest.next() is some(slot) {
     decreases rest.work_left()
+    invariant @history.only_differs_in_ends(old @history)
+    invariant starts_with(@history.ended, (old @history).ended)
+    invariant every each: Slot {
+      if rest.has(each) { ending.has(each) }
+    }
 
-    @ends[slot] = if slot == first { end } else { :dropped }
-    @causes[slot] = @jobs[first].ticket
+    invariant every each: Slot {
+      if ending.has(each) and not rest.has(each) {
+        (@ends[each], @causes[each]) == (end_at(each, first, end), cause)
+          and @history.ended.has((old self).ending_at(each, first, end))
+      } else {
+        (@ends[each], @causes[each]) == old (@ends[each], @causes[each])
+      }
+    }
+
+    invariant every each in @history.ended {
+      at = slot_of(each.job.ticket)
+      (old @history).ended.has(each)
+        or (ending.has(at) and each == (old self).ending_at(at, first, end))
+    }
+
+    @ends[slot] = end_at(slot, first, end)
+    @causes[slot] = cause
+    @history.record_end(@jobs[slot], @ends[slot], cause)
   }
+
+  prove every each in (old @history).ended { @history.ended.has(each) }
+  prove every each: Slot {
+    if ending.has(each) { @history.has_ended_as(@jobs[each], @ends[each], cause) }
+  }
+
+  proof drops_miss_none(old self, ending, first, end)
+  proof drops_have_reasons(old self, ending, first, end, @history)
 
   @ended = @ended.union(ending)
   @pending = @pending.without(ending)
@@ -558,25 +690,93 @@ fn Queue.end(edit self, first: Slot, end: End) {
   @blocked = @blocked.without(ending)
   @issued = @issued.without(ending)
   @parked = @parked.without(ending)
+  stop_waiting(edit @blocked, edit @blockers, ending)
 
-  // The others just stop waiting for these.
-  var waiters = @blocked.members()
-  while waiters.next() is some(waiter) {
-    decreases waiters.work_left()
+  prove every each: Slot {
+    if (old @pending).has(each) and @ended.has(each) {
+      ending.has(each) and @ends[each] == end_at(each, first, end)
+    }
+  }
 
-    @blockers[waiter] = @blockers[waiter].without(ending)
-    if @blockers[waiter].is_empty() { @blocked.remove(waiter) }
+  prove every each: Slot {
+    if ending.has(each) and each != first {
+      any other: Slot {
+        @ended.has(other) and (old self).must_drop(each, other, @ends[other])
+      }
+    }
+  } by {
+    prove (old self).must_drop_with(each, ending, first, end)
+    prove every other: Slot {
+      if ending.has(other) {
+        @ended.has(other) and @ends[other] == end_at(other, first, end)
+      }
+    }
+  }
+}
+
+inline fn end_at(slot: Slot, first: Slot, end: End) -> End {
+  if slot == first { end } else { :dropped }
+}
+
+// Has each blocked command stop waiting for those in `gone`.
+fn stop_waiting(edit blocked: SlotSet, edit blockers: [SlotSet; capacity], gone: SlotSet) {
+  claim every slot: Slot {
+    blocked.has(slot) == ((old blocked).has(slot) and not blockers[slot].is_empty())
+  }
+
+  claim every slot: Slot {
+    every other: Slot {
+      blockers[slot].has(other)
+        == ((old blockers)[slot].has(other) and not (gone.has(other) and (old blocked).has(slot)))
+    }
+  }
+
+  var rest = blocked.members()
+  while rest.next() is some(waiter) {
+    decreases rest.work_left()
+    invariant every each: Slot {
+      if rest.has(each) { (old blocked).has(each) }
+    }
+
+    invariant every each: Slot {
+      blocked.has(each)
+        == ((old blocked).has(each) and (rest.has(each) or not blockers[each].is_empty()))
+    }
+
+    invariant every each: Slot {
+      every other: Slot {
+        blockers[each].has(other)
+          == ((old blockers)[each].has(other)
+            and (not gone.has(other) or rest.has(each) or not (old blocked).has(each)))
+      }
+    }
+
+    blockers[waiter] = blockers[waiter].without(gone)
+    if blockers[waiter].is_empty() { blocked.remove(waiter) }
   }
 }
 
 // Returns `first` and every command that would be dropped if it met this end. A chain may be as
-// long as the table, so this keeps a set of the commands to visit, and doesn't recurse.
+// long as the table, so this keeps a set of the commands that it has visited, and doesn't recurse.
 fn Queue.ending_with(self, first: Slot, end: End) -> SlotSet {
+  claim every slot: Slot {
+    result.has(slot) == (slot == first or @must_drop_with(slot, result, first, end))
+  }
+
   var ending = SlotSet(), visited = SlotSet()
   ending.add(first)
   while ending.without(visited).first() is some(slot) {
+    decreases visited.room_left()
+    invariant every each: Slot {
+      if visited.has(each) { ending.has(each) }
+    }
+
+    invariant every each: Slot {
+      ending.has(each) == (each == first or @must_drop_with(each, visited, first, end))
+    }
+
     visited.add(slot)
-    slot_end = if slot == first { end } else { :dropped }
+    slot_end = end_at(slot, first, end)
     dropped = @blocked.without(ending).filter(waiter => @is_dropped_by(waiter, slot, slot_end))
     ending = ending.union(dropped)
   }
@@ -601,8 +801,29 @@ export fn Queue.collect(edit self) -> Ended? {
   claim @keeps_freeze(old self)
   claim @leaves_device_alone(old self)
 
+  spec before = old @history
+  claim if result is some(ended) {
+    ticket = ended.job.ticket
+    before.has_ended_as(ended.job, ended.end, ended.cause)
+      and not before.collected.has(ticket)
+      and @history.adds_collection_to(before, ticket)
+      and @is_free(slot_of(ticket))
+      and @only_differs_at(old self, slot_of(ticket))
+      and identical(self, Queue { ..old self, ended: @ended, history: @history })
+  } else {
+    identical(self, old self)
+  }
+
+  // None is skipped.
+  claim every ending in before.ended {
+    if not before.collected.has(ending.job.ticket) {
+      result is some(ended) and ended.job.ticket <= ending.job.ticket
+    }
+  }
+
   slot = try @oldest(@ended)
   @ended.remove(slot)
+  @history.record_collection(@jobs[slot].ticket)
   Ended { job: @jobs[slot], end: @ends[slot], cause: @causes[slot] }
 }
 
@@ -615,6 +836,7 @@ export fn Queue.freeze(edit self, deadline: Ticks) fails Refusal {
   claim @continues(old self)
   claim @keeps_freeze(old self)
   claim @leaves_device_alone(old self)
+  claim @leaves_ends_alone(old self)
 
   claim fails == (old @deadline is not none)
   claim succeeds or fails :already_frozen
@@ -637,6 +859,7 @@ export fn Queue.resume(edit self) fails Refusal {
 
   claim @continues(old self)
   claim @leaves_device_alone(old self)
+  claim @leaves_ends_alone(old self)
 
   claim fails == (old @deadline is none)
   claim succeeds or fails :not_frozen
@@ -673,7 +896,7 @@ export fn Queue.status(self, now: Ticks) -> Status {
   // The same by the history, so that a command the table had forgotten would still count.
   claim (result is :drained) == (@deadline is not none and not @history.has_any_in_flight())
   claim if result is :drained {
-    every job in @history.issued { @history.completed.has(job.ticket) }
+    every job in @history.issued { @history.has_finished(job.ticket) }
   }
 
   deadline = @deadline else return :running

@@ -25,8 +25,16 @@ pub inline fn SlotSet.is_empty(self) -> Bool {
   merged == 0
 }
 
+// A number that falls with each new member, to show that a loop ends.
+pub spec fn SlotSet.room_left(self) -> Int {
+  claim result >= 0
+
+  @words.sum(word => ~word)
+}
+
 pub inline fn SlotSet.add(edit self, slot: Slot) {
   claim every other: Slot { @has(other) == (other == slot or (old self).has(other)) }
+  claim (old self).has(slot) or @room_left() < (old self).room_left()
 
   @words[slot / 64] |= bit(slot)
 }

@@ -8,6 +8,8 @@ spec fn Queue.continues(self, before: Queue) -> Bool {
   starts_with(@history.accepted, before.history.accepted)
     and starts_with(@history.issued, before.history.issued)
     and starts_with(@history.completed, before.history.completed)
+    and starts_with(@history.ended, before.history.ended)
+    and starts_with(@history.collected, before.history.collected)
 }
 
 spec fn starts_with<T: Exact>(items: [T], start: [T]) -> Bool {
@@ -32,9 +34,20 @@ spec fn Queue.leaves_device_alone(self, before: Queue) -> Bool {
     and identical(@history.completed, before.history.completed)
 }
 
+// The same for `fail`, `cancel` and `collect`: no command has ended or been collected since
+// `before`.
+spec fn Queue.leaves_ends_alone(self, before: Queue) -> Bool {
+  identical(@history.ended, before.history.ended)
+    and identical(@history.collected, before.history.collected)
+}
+
 spec fn Queue.has_arrival(self, arrival: Arrival) -> Bool {
   slot = slot_of(arrival.job.ticket)
   @pending.has(slot) and @jobs[slot] == arrival.job and @named[slot] == arrival.after
+}
+
+spec fn Queue.has_uncollected(self, job: Job) -> Bool {
+  @ended.has(slot_of(job.ticket)) and @jobs[slot_of(job.ticket)] == job
 }
 
 spec fn Queue.is_free(self, slot: Slot) -> Bool { not @pending.has(slot) and not @ended.has(slot) }
@@ -47,13 +60,37 @@ spec fn Queue.is_in_flight(self, slot: Slot) -> Bool {
   @pending.has(slot) and not @parked.has(slot)
 }
 
-// Whether the command in `slot` depends on an unfinished one in `other`.
+// Whether the command in `slot` depends on a pending one in `other`.
 spec fn Queue.waits_for(self, slot: Slot, other: Slot) -> Bool {
   job = @jobs[slot]
   earlier = @jobs[other]
   @pending.has(other)
     and earlier.ticket < job.ticket
     and (@named[slot].has(earlier.ticket) or job.command.must_follow(earlier.command))
+}
+
+// Whether the command in `slot` has to be dropped if the one in `other` meets this end.
+spec fn Queue.must_drop(self, slot: Slot, other: Slot, end: End) -> Bool {
+  @pending.has(slot)
+    and @waits_for(slot, other)
+    and (@named[slot].has(@jobs[other].ticket)
+      or (@jobs[slot].command.kind is :flush and end is not :cancelled))
+}
+
+// The same for any of `others`, of which `first` meets this end and the rest are dropped.
+spec fn Queue.must_drop_with(self, slot: Slot, others: SlotSet, first: Slot, end: End) -> Bool {
+  any other: Slot {
+    others.has(other) and @must_drop(slot, other, end_at(other, first, end))
+  }
+}
+
+spec fn Queue.ending_at(self, slot: Slot, first: Slot, end: End) -> Ending {
+  Ending {
+    job: @jobs[slot],
+    end: end_at(slot, first, end),
+    cause: @jobs[first].ticket,
+    accepted_count: @accepted_count,
+  }
 }
 
 spec fn Queue.may_issue(self, slot: Slot) -> Bool {
@@ -115,14 +152,37 @@ spec fn Queue.has_added(
     and @only_differs_at(before, slot)
 }
 
+// Whether this is `before` with one command ended, those that it drops dropped, and no other
+// change. A command only waits for earlier ones, so just one set of dropped commands fits this.
+spec fn Queue.has_ended(self, before: Queue, ticket: Ticket, end: End) -> Bool {
+  (@jobs, @deadline, @accepted_count) == (before.jobs, before.deadline, before.accepted_count)
+    and @history.only_differs_in_ends(before.history)
+    and every slot: Slot {
+      if slot == slot_of(ticket) {
+        @ended.has(slot) and (@ends[slot], @causes[slot]) == (end, ticket)
+      } else if (any other: Slot {
+        @ended.has(other) and before.must_drop(slot, other, @ends[other])
+      }) {
+        @ended.has(slot) and (@ends[slot], @causes[slot]) == (End.dropped, ticket)
+      } else {
+        @is_same_at(before, slot)
+      }
+    }
+}
+
 spec fn Queue.only_differs_at(self, before: Queue, changed: Slot) -> Bool {
   every slot: Slot {
-    if slot != changed {
-      @jobs[slot] == before.jobs[slot]
-        and @named[slot] == before.named[slot]
-        and @pending.has(slot) == before.pending.has(slot)
-        and @issued.has(slot) == before.issued.has(slot)
-        and @parked.has(slot) == before.parked.has(slot)
-    }
+    if slot != changed { @is_same_at(before, slot) }
   }
+}
+
+spec fn Queue.is_same_at(self, before: Queue, slot: Slot) -> Bool {
+  @jobs[slot] == before.jobs[slot]
+    and @named[slot] == before.named[slot]
+    and @pending.has(slot) == before.pending.has(slot)
+    and @issued.has(slot) == before.issued.has(slot)
+    and @parked.has(slot) == before.parked.has(slot)
+    and @ended.has(slot) == before.ended.has(slot)
+    and @ends[slot] == before.ends[slot]
+    and @causes[slot] == before.causes[slot]
 }
