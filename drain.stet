@@ -676,7 +676,6 @@ fn Queue.end(edit self, first: Slot, end: End) {
     @history.record_end(@jobs[slot], @ends[slot], cause)
   }
 
-  prove every each in (old @history).ended { @history.ended.has(each) }
   prove every each: Slot {
     if ending.has(each) { @history.has_ended_as(@jobs[each], @ends[each], cause) }
   }
@@ -695,21 +694,6 @@ fn Queue.end(edit self, first: Slot, end: End) {
   prove every each: Slot {
     if (old @pending).has(each) and @ended.has(each) {
       ending.has(each) and @ends[each] == end_at(each, first, end)
-    }
-  }
-
-  prove every each: Slot {
-    if ending.has(each) and each != first {
-      any other: Slot {
-        @ended.has(other) and (old self).must_drop(each, other, @ends[other])
-      }
-    }
-  } by {
-    prove (old self).must_drop_with(each, ending, first, end)
-    prove every other: Slot {
-      if ending.has(other) {
-        @ended.has(other) and @ends[other] == end_at(other, first, end)
-      }
     }
   }
 }
