@@ -49,6 +49,7 @@ awk '
     need("continues")
     if (name != "drain_Queue_resume") need("keeps_freeze")
     if (name !~ /^drain_Queue_(issue_next|complete)$/) need("leaves_device_alone")
+    if (name !~ /^drain_Queue_(fail|cancel|collect)$/) need("leaves_ends_alone")
   }
 
   END {

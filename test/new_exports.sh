@@ -66,3 +66,17 @@ $usual_claims
   _ = @complete(ticket)
 }"
 expect_failure "drain_Queue_time_out has to claim leaves_device_alone" "$project/test/header.sh"
+
+# These drop a command that nobody cancelled, or leave a host without its answer.
+add 'export fn Queue.evict(edit self, slot: Slot) { @end(slot, :cancelled) }'
+expect_failure "breaks a .claim never uses History.record_end" stet check drain.stet
+
+add 'export fn Queue.forget(edit self) { @ended = SlotSet() }'
+expect_unproved Queue.forget
+
+add "export fn Queue.tidy(edit self) {
+$usual_claims  claim @leaves_device_alone(old self)
+
+  _ = @collect()
+}"
+expect_failure "drain_Queue_tidy has to claim leaves_ends_alone" "$project/test/header.sh"
