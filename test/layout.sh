@@ -12,8 +12,8 @@ for capacity in 192 256 512; do
 done > layout.txt
 
 # The trace can't see a case or a field that only a new call uses, which may fit in the padding. So
-# this adds the number of kinds, and each field's type. It leaves out the fields' names.
-grep -c '^  drain_Kind_' 256/dist/drain.h >> layout.txt
+# this adds the number of kinds and ends, and each field's type. It leaves out the fields' names.
+for type in Kind End; do grep -c "^  drain_${type}_" 256/dist/drain.h; done >> layout.txt
 for type in Queue Stamp Job Command SlotSet; do
   sed 's|//.*||' 256/*.stet |
     awk -v start="^(pub )?(type|data) $type " '/^[^ ]|^  claim / { inside = $0 ~ start } inside' |

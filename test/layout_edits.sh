@@ -29,6 +29,7 @@ expect_caught() {
 }
 
 # Two fields, or two cases, change places.
+expect_caught drain.stet 's/^  | failed$/  | dropped/; t; s/^  | dropped$/  | failed/'
 expect_caught drain.stet 's/^  issued: Slot/  parked: Slot/; t; s/^  parked: Slot/  issued: Slot/'
 expect_caught drain.stet 's/^  writes: Slot/  blocked: Slot/; t; s/^  blocked: Slot/  writes: Slot/'
 expect_caught command.stet 's/tag: u64, first_block: u64 = 0/first_block: u64 = 0, tag: u64/'
@@ -45,6 +46,7 @@ test/layout.sh
 expect_caught slots.stet 's|(slot % 64) }|(63 - slot % 64) }|; s|trailing_zeros|leading_zeros|
   s|@word &= @word - 1|@word \&= ~bit(slot)|'
 expect_caught drain.stet 's/if now > deadline/if now >= deadline/'
+expect_caught drain.stet 's/@causes\[slot\] = cause/@causes[slot] = @jobs[slot].ticket/'
 
 # The table holds something that no call uses yet, and is no larger.
 expect_caught drain.stet 's/^  history: History,/&\n  is_paused: Bool = false,/'
@@ -59,6 +61,5 @@ expect_failure "add 1 to layout_version"
 start
 edit drain.stet 's|^  parked: SlotSet|  // This is a new comment: One \| two.\n\n&|'
 printf '\nexport fn Queue.is_idle(self) -> Bool { @issued.is_empty() }\n' >> drain.stet
-edit drain.stet 's/accepted_count/arrival_count/g'
-edit terms.stet 's/accepted_count/arrival_count/g'
+for file in drain terms history; do edit $file.stet 's/accepted_count/arrival_count/g'; done
 test/layout.sh

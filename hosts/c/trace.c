@@ -16,7 +16,7 @@ static union {
 
 static uint64_t hash, now = 1ull << 40;
 static uint64_t given[TURNS], held[drain_capacity];
-static size_t given_count, held_count, times_full, times_stuck;
+static size_t given_count, held_count, times_full, times_stuck, times_collected[3];
 
 static uint64_t mix(uint64_t bits) {
   bits = (bits ^ bits >> 32) * 0x9e3779b97f4a7c15;
@@ -59,6 +59,8 @@ static void submit(void) {
     record(given[given_count++] = result.ok);
   } else if (result.failed == drain_Refusal_full) {
     times_full++;
+  } else {
+    record(result.failed == drain_Refusal_failed_dependency);
   }
 }
 
@@ -75,6 +77,30 @@ static void complete(void) {
   drain_CommandOrRefusal done = drain_Queue_complete(&table.queue, held[at]);
   if (done.kind == drain_CommandOrRefusal_ok) record_command(done.ok);
   held[at] = held[--held_count];
+}
+
+static void fail(void) {
+  if (held_count == 0) return;
+  size_t at = draw() % held_count;
+  record(drain_Queue_fail(&table.queue, held[at]).kind == drain_NothingOrRefusal_ok);
+  held[at] = held[--held_count];
+}
+
+static void cancel(void) {
+  if (given_count < 32) return;
+  uint64_t ticket = given[given_count - 1 - draw() % 32];
+  record(drain_Queue_cancel(&table.queue, ticket).kind == drain_NothingOrRefusal_ok);
+}
+
+static void collect(void) {
+  drain_EndedOrNone next = drain_Queue_collect(&table.queue);
+  if (!next.is_some) return;
+  times_collected[next.value.end]++;
+  record(next.value.job.ticket);
+  record_command(next.value.job.command);
+  record(next.value.end == drain_End_failed);
+  record(next.value.end == drain_End_cancelled);
+  record(next.value.cause);
 }
 
 static void record_state(void) {
@@ -105,6 +131,12 @@ int main(void) {
       record(drain_Queue_freeze(&table.queue, now + 20).kind == drain_NothingOrRefusal_ok);
     } else if (choice > 97) {
       record(drain_Queue_resume(&table.queue).kind == drain_NothingOrRefusal_ok);
+    } else if (choice == 96) {
+      fail();
+    } else if (choice > 93) {
+      cancel();
+    } else if (choice > 85) {
+      collect();
     } else if (choice % 2 == 0) {
       issue();
     } else {
@@ -115,5 +147,9 @@ int main(void) {
   }
 
   if (times_full == 0 || times_stuck == 0) abort();
+  for (int end = 0; end < 3; end++) {
+    if (times_collected[end] == 0) abort();
+  }
+
   printf("%zu %016" PRIx64 "\n", sizeof table, hash);
 }
