@@ -1,5 +1,5 @@
 # drain
-A storage controller's command queue, for C firmware that has to swap in a new image while hosts keep sending commands. The firmware freezes the queue, lets the commands in flight drain, swaps, and resumes the commands that were parked meanwhile. The queue is one 19 KB struct with room for 256 commands, and needs no heap or C library.
+A storage controller's command queue, for C firmware that has to swap in a new image while hosts keep sending commands. The firmware freezes the queue, lets the commands in flight drain, swaps, and resumes the commands that were parked meanwhile. A command can also fail or be cancelled, which drops those that needed it. The queue is one 30 KB struct with room for 256 commands, and needs no heap or C library.
 
 ## Build and run
 ```sh
@@ -7,7 +7,7 @@ stet release --lib c --freestanding drain.stet -o dist
 cc -O2 -iquote dist hosts/c/demo.c dist/drain_rt.c dist/libdrain.a -o dist/demo
 dist/demo
 ```
-The demo runs four updates: one drains, one stalls, one is turned down and one is rolled back. The scripts in test/ build and run all the C callers in hosts/c/. To change the table's size, set `capacity` in slots.stet to another multiple of 64, and build again. Its memory grows with the square of that: 1,024 slots take 170 KB. At 4,096 the tests run out of time, so the release needs `--no-tests`.
+The demo runs five updates: one drains, one stalls and is aborted, one is turned down, one is rolled back, and one stalls and is rescued. The scripts in test/ build and run all the C callers in hosts/c/. To change the table's size, set `capacity` in slots.stet to another multiple of 64, and build again. Its memory grows with the square of that: 1,024 slots take 170 KB. At 4,096 the tests run out of time, so the release needs `--no-tests`.
 
 ## Use
 ```c
@@ -52,14 +52,17 @@ int main(void) {
 |-|-|
 | `new` | Sets up the table, at boot. |
 | `submit_read`, `submit_write`, `submit_flush` | Accepts a command and returns its ticket, or refuses it, as when the table is full. `after` lists the tickets of any commands that it depends on. |
-| `issue_next` | Returns the oldest command that may start. After each submit, completion or resume, call it until it returns none or the device is busy. |
-| `complete` | Reports that the device has finished a ticket, and returns its command. |
+| `issue_next` | Returns the oldest command that may start. After each submit, completion, failure, cancel or resume, call it until it returns none or the device is busy. |
+| `complete` | Reports that the device has carried out a ticket, and returns its command. |
+| `fail` | Reports that a ticket on the device has failed. It's refused just as `complete` is. |
+| `cancel` | Takes back a waiting or parked ticket. It's refused as `on_device` if the device has it, and as `not_waiting` for any other. |
+| `collect` | Returns the earliest accepted command that has failed, been cancelled or been dropped, and frees its slot. After each failure or cancel, call it until it returns none. |
 | `freeze` | Parks new commands from now on, and sets the drain's deadline. |
 | `status` | Says `running`, `draining`, `stalled` or `drained`. Only swap on `drained`. |
 | `next_stuck` | Lists a stalled drain's commands, oldest first, and says which of them the device has. |
 | `resume` | Releases the parked commands, after the swap or to abort the update. |
 
-Besides those in its `after`, a write depends on every earlier write to any of its blocks, and a flush on every earlier write. **A read isn't ordered with writes** unless one names the other. A command is *in flight* from when it's accepted, or released from parking, until it completes.
+Besides those in its `after`, a write depends on every earlier write to any of its blocks, and a flush on every earlier write. **A read isn't ordered with writes** unless one names the other. A command is *in flight* from when it's accepted, or released from parking, until it completes or ends, as below.
 
 The firmware has to:
 - **Make one call at a time.** The queue has no lock, so mask interrupts, and take a spinlock if several cores call.
@@ -67,10 +70,52 @@ The firmware has to:
 - **Leave enough stack.** `drain_stet_finishes_…` in drain.h gives each call's need, which is at most about 1.2 KB on x86-64 with 256 slots.
 - **Use a clock that doesn't wrap or go back.** Widen a 32-bit counter to 64 bits, or a stall may never be reported.
 - **Put only real tickets in `after`.** Any other number, such as a tag, may pass for a command that has completed.
+- **Only fail a command that the device has let go of.** Reset the device before failing a hung write, or that could still land after the next write to its blocks.
 - **Keep the table across the swap.** See Swapping images, below.
 - **Provide** `memmove`, `memset` and `memcmp`, on a 64-bit processor.
 
 At worst, the time that `new` and `complete` take grows with the square of `capacity`. Other calls are at most linear in `capacity` and the length of `after`. On one x86-64 machine, submitting, issuing and completing a command took about 30 ns for a read, 70 to 100 ns for a write with 32 on the device, and 1.3 µs with a full table of writes to the same blocks (hosts/c/bench.c). With 1,024 slots, that last case took 10 to 20 µs.
+
+## When a command fails or is cancelled
+A command that doesn't complete *ends*, as `failed`, `cancelled` or `dropped`. The call that fails or cancels one also drops every command that can no longer go ahead, parked or not, through a chain of any length. A command is dropped if:
+- it named, in `after`, one that has ended; or
+- it's a flush, and a write that it was waiting for has failed or been dropped.
+
+Nothing else is dropped. A flush doesn't mind a cancelled write, and a write doesn't mind how an earlier write to its blocks ended. Unless they named it, they just stop waiting for it.
+
+A command that has ended keeps its slot until `collect` returns its ticket, command, end and cause. The cause is the ticket that was passed to `fail` or `cancel`. Until then, a new command that names it is refused as `failed_dependency`. **The queue forgets a command once it's collected.** From then on, naming it counts as naming a completed command, so it's for the firmware to turn away a host that still does. A new flush or write that doesn't name it is unaffected, collected or not.
+
+All three calls work while the queue is frozen. A command that has ended isn't in flight, so it doesn't hold up a drain, and the new image can collect it, before or after `resume`. Here a stalled update is rescued by failing its hung write:
+```c
+#include <assert.h>
+#include "drain.h"
+
+static drain_Queue queue;
+
+int main(void) {
+  drain_U64Slice no_dependencies = {0};
+  drain_Queue_new(&queue);
+  drain_Queue_submit_write(&queue, 1, 0, 8, no_dependencies);
+  drain_Queue_submit_flush(&queue, 2, no_dependencies);
+  drain_Queue_issue_next(&queue);  // The device gets the write, and hangs.
+
+  drain_Queue_freeze(&queue, 500);
+  assert(drain_Queue_status(&queue, 501) == drain_Status_stalled);
+  drain_Stuck hung = drain_Queue_next_stuck(&queue, 501, 0).value;
+  assert(hung.is_issued);
+
+  // The firmware resets the device, and then fails the write. That drops the flush.
+  drain_Queue_fail(&queue, hung.job.ticket);
+  assert(drain_Queue_status(&queue, 502) == drain_Status_drained);
+
+  // Either image can collect the two, and tell their hosts.
+  drain_Ended write = drain_Queue_collect(&queue).value;
+  drain_Ended flush = drain_Queue_collect(&queue).value;
+  assert(write.job.command.tag == 1 && write.end == drain_End_failed);
+  assert(flush.end == drain_End_dropped && flush.cause == hung.job.ticket);
+  assert(!drain_Queue_collect(&queue).is_some);
+}
+```
 
 ## Swapping images
 The new image may have another build of this library. Each build has a layout number, the constant `drain_layout_number`, which fits in 32 bits and is never 0. Builds with the same number can take over each other's tables. It changes with `capacity`, and with the table's bytes or their meaning, but not with an ordinary update.

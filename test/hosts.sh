@@ -16,9 +16,12 @@ build() {
     -o $out/$(basename $1 .c)
 }
 
-sed -n '/^```c$/,/^```$/p' README.md | grep -v '^```' > $out/readme.c
-build $out/readme.c
-$out/readme
+for example in 1 2; do
+  awk -v example=$example '/^```/ { inside = $0 == "```c" && ++seen == example; next } inside' \
+    README.md > $out/readme.c
+  build $out/readme.c
+  $out/readme
+done
 
 build hosts/c/demo.c
 $out/demo > $out/demo.txt

@@ -1,5 +1,6 @@
-// Four firmware updates on a pretend controller. The first drains and swaps, the second stalls and
-// is aborted, the third is turned down for its layout number, and the fourth is rolled back.
+// Five firmware updates on a pretend controller. The first drains and swaps, the second stalls and
+// is aborted, the third is turned down for its layout number, and the fourth is rolled back. The
+// fifth stalls, and is rescued by failing its hung write.
 // Real firmware makes these calls from its interrupt handlers, one at a time.
 #include <inttypes.h>
 #include <stdio.h>
@@ -24,6 +25,7 @@ static const Image other_layout = {drain_layout_number + 64, &queue};
 static const Image wrong_address = {drain_layout_number, &other_memory};
 
 static const Image *update;
+static bool may_reset_device;  // This is the operator's choice, for when a drain stalls.
 
 static void report(const char *event, drain_Command command) {
   static const char *const kinds[] = {
@@ -68,6 +70,26 @@ static void device_finishes(uint64_t ticket) {
   feed_device();
 }
 
+// Every host needs an answer, so call this after a command fails or is cancelled.
+static void answer_hosts(void) {
+  static const char *const answers[] = {[drain_End_failed] = "collect failed",
+                                        [drain_End_cancelled] = "collect cancelled",
+                                        [drain_End_dropped] = "collect dropped"};
+  for (drain_EndedOrNone next; (next = drain_Queue_collect(&queue)).is_some;) {
+    report(answers[next.value.end], next.value.job.command);
+  }
+}
+
+static void host_aborts(uint64_t ticket) {
+  if (drain_Queue_cancel(&queue, ticket).kind != drain_NothingOrRefusal_ok) {
+    puts("  refuse to cancel a command that isn't waiting or parked");
+    return;
+  }
+
+  answer_hosts();
+  feed_device();
+}
+
 // The running image makes the first check, before it freezes anything.
 static void begin_update(const Image *image, uint64_t time_allowed) {
   if (image->layout_number != drain_layout_number) {
@@ -103,6 +125,24 @@ static void list_stuck(void) {
   }
 }
 
+// The reset comes first, so that a hung write can't land after a later one to the same blocks.
+static void reset_device(void) {
+  puts("reset the device");
+  drain_StuckOrNone stuck = drain_Queue_next_stuck(&queue, now, 0);
+  while (stuck.is_some) {
+    drain_Job job = stuck.value.job;
+    if (stuck.value.is_issued) {
+      if (drain_Queue_fail(&queue, job.ticket).kind != drain_NothingOrRefusal_ok) abort();
+      report("fail", job.command);
+    }
+
+    stuck = drain_Queue_next_stuck(&queue, now, job.ticket);
+  }
+
+  answer_hosts();
+  feed_device();
+}
+
 static void timer_fires(uint64_t elapsed) {
   now += elapsed;
   switch (drain_Queue_status(&queue, now)) {
@@ -118,7 +158,12 @@ static void timer_fires(uint64_t elapsed) {
     case drain_Status_stalled:
       puts("stalled");
       list_stuck();
-      end_update("abort the update and resume");
+      if (may_reset_device) {
+        reset_device();
+      } else {
+        end_update("abort the update and resume");
+      }
+
       break;
   }
 }
@@ -154,4 +199,15 @@ int main(void) {
   uint64_t write8 = host_writes(8, 0, 8);
   timer_fires(10);
   device_finishes(write8);
+
+  may_reset_device = true;
+  uint64_t write9 = host_writes(9, 0, 8);  // This one hangs.
+  host_flushes(10);
+  begin_update(&good_image, 100);
+  uint64_t write11 = host_writes(11, 0, 8);
+  host_aborts(host_reads(12, 64, 8));
+  host_aborts(write9);
+  timer_fires(101);
+  timer_fires(10);
+  device_finishes(write11);
 }

@@ -29,3 +29,18 @@ drained: swap the image
 the new image can't take over: go back to the old one and resume
   issue write 8
   complete write 8
+  issue write 9
+freeze
+  collect cancelled read 12
+  refuse to cancel a command that isn't waiting or parked
+stalled
+  the device has write 9
+  still waiting: flush 10
+reset the device
+  fail write 9
+  collect failed write 9
+  collect dropped flush 10
+drained: swap the image
+the new image can take over: resume
+  issue write 11
+  complete write 11
