@@ -542,7 +542,7 @@ export fn Queue.complete(edit self, ticket: Ticket) -> Command fails Refusal {
   claim succeeds or fails :not_issued
   claim if succeeds {
     result == (old @jobs)[slot_of(ticket)].command
-      and not @pending.has(slot_of(ticket))
+      and @is_free(slot_of(ticket))
       and @only_differs_at(old self, slot_of(ticket))
       and @deadline == old @deadline
       and @accepted_count == old @accepted_count
