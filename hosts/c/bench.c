@@ -62,7 +62,8 @@ static void time_backlog(const char *name, int stride) {
   printf("%-42s %6.0f ns a command\n", name, (nanoseconds() - start) / COMMANDS);
 }
 
-// Flushes fill the table behind a write, or reads that each name the one before. The write fails.
+// A write fails with the table full behind it, either of flushes, or of writes to the same blocks
+// that each name the one before.
 static void time_failure(const char *name, bool is_chain) {
   double failing = 0, collecting = 0;
   drain_Queue_new(&queue);
@@ -71,7 +72,7 @@ static void time_failure(const char *name, bool is_chain) {
     uint64_t write = issue(), last = write;
     for (int i = 1; i < drain_capacity; i++) {
       drain_U64OrRefusal result =
-          is_chain ? drain_Queue_submit_read(&queue, 0, 0, 8, (drain_U64Slice){&last, 1})
+          is_chain ? drain_Queue_submit_write(&queue, 0, 0, 8, (drain_U64Slice){&last, 1})
                    : drain_Queue_submit_flush(&queue, 0, no_dependencies);
       if (result.kind != drain_U64OrRefusal_ok) abort();
       last = result.ok;
