@@ -7,7 +7,7 @@ stet release --lib c --freestanding drain.stet -o dist
 cc -O2 -iquote dist hosts/c/demo.c dist/drain_rt.c dist/libdrain.a -o dist/demo
 dist/demo
 ```
-The demo runs five updates: one drains, one stalls and is aborted, one is turned down, one is rolled back, and one stalls and is rescued. The scripts in test/ build and run all the C callers in hosts/c/. To change the table's size, set `capacity` in slots.stet to another multiple of 64, and build again. Its memory grows with the square of that: 1,024 slots take 170 KB. At 4,096 the tests run out of time, so the release needs `--no-tests`.
+The demo runs five updates: one drains, one stalls and is aborted, one is turned down, one is rolled back, and one stalls and is rescued. The scripts in test/ build and run all the C callers in hosts/c/. To change the table's size, set `capacity` in slots.stet to another multiple of 64, and build again. Its memory grows with the square of that: 1,024 slots take 315 KB. At 4,096 the tests run out of time, so the release needs `--no-tests`.
 
 ## Use
 ```c
@@ -74,7 +74,7 @@ The firmware has to:
 - **Keep the table across the swap.** See Swapping images, below.
 - **Provide** `memmove`, `memset` and `memcmp`, on a 64-bit processor.
 
-At worst, the time that `new` and `complete` take grows with the square of `capacity`. Other calls are at most linear in `capacity` and the length of `after`. On one x86-64 machine, submitting, issuing and completing a command took about 30 ns for a read, 70 to 100 ns for a write with 32 on the device, and 1.3 µs with a full table of writes to the same blocks (hosts/c/bench.c). With 1,024 slots, that last case took 10 to 20 µs.
+At worst, the time that `new`, `complete`, `fail` and `cancel` take grows with the square of `capacity`. Other calls are at most linear in `capacity` and the length of `after`. On one x86-64 machine, submitting, issuing and completing a command took about 30 ns for a read, 70 to 100 ns for a write with 32 on the device, and 1.3 µs with a full table of writes to the same blocks (hosts/c/bench.c). With 1,024 slots, that last case took 10 to 20 µs. A failure that dropped a full table of flushes took about 5 µs, and collecting each took 200 ns. One that dropped a full table of writes to the same blocks, each naming the one before, took 75 µs, or 1.3 ms with 1,024 slots.
 
 ## When a command fails or is cancelled
 A command that doesn't complete *ends*, as `failed`, `cancelled` or `dropped`. The call that fails or cancels one also drops every command that can no longer go ahead, parked or not, through a chain of any length. A command is dropped if:
@@ -130,18 +130,22 @@ Setting up a table overwrites the number of any earlier one at that address. A t
 - **The check isn't a checksum.** It only reads the first 8 bytes, so it says yes to a table that's damaged or cut short after those, or to an old copy of one.
 
 ## What's proved
-The proofs keep a history of every command that's been accepted, issued and completed since `new` (history.stet), which isn't in the built library. These hold after any sequence of calls, and bind any code that's added to change the table:
-- No command is lost. Each one that's accepted stays in the table, unchanged, until it completes.
+The proofs keep a history of every command that's been accepted, issued, completed, ended and collected since `new` (history.stet), which isn't in the built library. These hold after any sequence of calls, and bind any code that's added to change the table:
+- No command is lost. Each one that's accepted stays in the table, unchanged, until it completes or is collected. None comes back twice, or in both ways.
 - No command is issued twice, and each is issued just as it was accepted. None completes twice, or without being issued.
-- No command is issued before all that it depends on have completed, and none is accepted that names a ticket from the future.
-- Writes to the same block are issued in the order they arrived, and one at a time, whatever freezes and resumes come between.
+- No command is issued before all that it depends on have completed or ended. None is accepted that names a ticket from the future, or one that's waiting to be collected.
+- A cancelled or dropped command is never issued. No command is dropped without one of the two reasons above, and none that has such a reason is ever issued.
+- A flush is only issued once each earlier write has completed or been cancelled, unless that write had ended before the flush arrived.
+- The writes to a block that are issued go in the order they arrived, and one at a time, whatever freezes and resumes come between.
 - A freeze lasts until `resume`, and a command that arrives during it isn't issued before then.
 
 These are proved of each call:
-- A command with a good range, and only real tickets in `after`, is accepted whenever there's a free slot, until the tickets run out after about 2^64 / `capacity` commands.
+- A command with a good range, and only real tickets in `after`, none of them waiting to be collected, is accepted whenever there's a free slot, until the tickets run out after about 2^64 / `capacity` commands.
 - `issue_next` returns the oldest command that may start, and returns none only if there's no such command.
-- A completion is accepted exactly when it names a command that's issued and unfinished.
-- A refusal gives a true reason, and changes nothing.
+- A completion or a failure is accepted exactly when it names a command that's issued and hasn't completed or ended. A cancel is accepted exactly when it names one that's waiting or parked.
+- `fail` and `cancel` end that command, drop all that have a reason to be dropped, give each its ticket as the cause, and end no other.
+- `collect` returns the earliest accepted command that has ended and hasn't been collected, with its end and cause, and frees its slot. It returns none only if there's no such command.
+- A refusal gives a true reason, and changes nothing. `full` never hides a `failed_dependency`.
 - The queue says `drained` exactly when it's frozen and nothing is in flight, and it then stays drained until `resume`.
 - There's no deadlock: after `issue_next`, if anything is in flight then the device has a command to finish.
 - Past the deadline, `next_stuck` names every command in flight and no others.
@@ -154,16 +158,16 @@ drain.h lists the claims above each type and function. test/header.sh fails if i
 
 ## Where the proofs stop
 - **They're about the Stet source.** The compiler and the generated C are trusted.
-- **The firmware has to do its part,** as listed under Use. The library can't tell whether it gives the device each command that `issue_next` returns, or only reports what the device has really finished. Calling `new` again forgets every command and gives out the same tickets again, so reset the device first.
-- **A new export could call `resume`, `issue_next` or `complete`, or replace the whole queue,** without breaking a claim on the type. So every other export that edits a queue also claims that it keeps the history and any freeze, and that it issues and completes nothing. test/header.sh sees that each has those claims.
+- **The firmware has to do its part,** as listed under Use. The library can't tell whether it gives the device each command that `issue_next` returns, or only completes or fails what the device has really let go of, or ever collects. Calling `new` again forgets every command and gives out the same tickets again, so reset the device first.
+- **A new export could call `resume`, `issue_next`, `complete`, `fail`, `cancel` or `collect`, or replace the whole queue,** without breaking a claim on the type. So every other export that edits a queue also claims that it keeps the history and any freeze, and that it issues, completes, ends and collects nothing. test/header.sh sees that each has those claims.
 
 ## What's only tested
-- The C interface. hosts/c/stress.c runs 200,000 commands from several threads through swaps and aborts, and checks the rules against its own records. hosts/c/edges.c tries the widest values, long lists of dependencies and the refusals.
+- The C interface. hosts/c/stress.c runs 200,000 commands from several threads through failures, cancels, swaps and aborts, and checks the rules against its own records. hosts/c/edges.c tries the widest values, long lists of dependencies and the refusals.
 - That the table can be moved with memcpy.
 - That the compiler puts the stamp at the start of the table, so that a table gets a yes from its own build (hosts/c/take_over.c).
-- That a new image carries on as the old one would have. test/swap.sh hands tables between separately built images.
+- That a new image carries on as the old one would have. test/swap.sh hands tables between separately built images, with parked commands and uncollected ones.
 - That the layout number changes when it should. `layout_version` in layout.stet is set by hand, and test/layout.sh fails if the layout has changed without it. That looks at the fields' types, and at the table's bytes and the answers over a fixed series of calls, so it can miss a change of meaning that those calls don't reach.
-- Which reason a refusal gives when several are true.
+- Which reason a refusal gives when several are true, apart from the rule for `full` above.
 - That no call needs more than 2 KB of stack with 256 slots, by the compiler's count.
 - That other table sizes build. A release proves the claims for its own size. test/capacity.sh tries 192, and slow/capacities.sh every size up to 1,024.
 
