@@ -143,7 +143,7 @@ These are proved of each call:
 - A command with a good range, and only real tickets in `after`, none of them waiting to be collected, is accepted whenever there's a free slot, until the tickets run out after about 2^64 / `capacity` commands.
 - `issue_next` returns the oldest command that may start, and returns none only if there's no such command.
 - A completion or a failure is accepted exactly when it names a command that's issued and hasn't completed or ended. A cancel is accepted exactly when it names one that's waiting or parked.
-- `fail` and `cancel` end that command, drop all that have a reason to be dropped, give each its ticket as the cause, and end no other.
+- `fail` and `cancel` end that command, drop all that have a reason to be dropped, and end no other. The cause of each is the ticket that was passed.
 - `collect` returns the earliest accepted command that has ended and hasn't been collected, with its end and cause, and frees its slot. It returns none only if there's no such command.
 - A refusal gives a true reason, and changes nothing. `full` never hides a `failed_dependency`.
 - The queue says `drained` exactly when it's frozen and nothing is in flight, and it then stays drained until `resume`.
