@@ -1,7 +1,7 @@
 # Notes
 
 ## Open questions
-None.
+- **Should hurrying a command also hurry those that it waits for?** The ticket has an urgent command issued ahead of all that aren't urgent, but rules 1 and 2 forbid that if it depends on one of them, as a flush does on an earlier write. Those rules win, so it waits, and other commands go ahead meanwhile. What it waits for doesn't become urgent, since the ticket says that the others still go oldest first. So a hurried flush behind 255 writes is no sooner for it.
 
 ## Rules that must always hold
 1. No command is issued before every command that it depends on has completed or *ended*, which means failed, been cancelled or been dropped. It isn't issued at all if rule 10 drops it.
@@ -16,6 +16,8 @@ None.
 10. A command is dropped when one that it named ends, and a flush also when a write that it's waiting for fails or is dropped. The call that fails or cancels a command drops all of those, through a chain of any length, and nothing else.
 11. A cancelled or dropped command is never issued.
 12. Until a command that has ended is collected, no new command that names it is accepted.
+13. A command is *urgent* only if it was hurried itself. Urgency never passes to a later command that takes the same slot.
+14. Of the commands that may start, the urgent ones are issued first, and each group in order of acceptance. So where nothing is hurried, the oldest goes first. Urgency is no exception to any rule above.
 
 ## Other rules
 - A read isn't ordered with writes unless one names the other. So it may pass an earlier write to the same blocks and see the old data, and a write may pass an earlier read.
@@ -26,6 +28,8 @@ None.
 - A read or a write is refused if it has no blocks, or runs past block 2^64 - 1. The queue doesn't know the device's size.
 - Parked commands and uncollected ones share the table with the rest, so a long freeze can fill it. Submissions are then refused as `full`, and the drain goes on.
 - A flush doesn't hold back later commands.
+- An urgent command that can't start yet, because it's parked or waits for another, holds back no command that doesn't depend on it, urgent or not.
+- A command stays urgent through any number of freezes, whether they end in a swap or an abort.
 - A dependency that has already completed is met. One that's 0, or from the future, is refused. A made-up ticket from the past is refused if its slot has had no later one, and otherwise counts as completed, since firmware has to be able to name a command that has just finished.
 - A drain has stalled once the time is later than the deadline, and not at it. It carries on, and says `drained` if it finishes late.
 - A second `freeze` is refused, and doesn't move the deadline. `resume` is refused unless the queue is frozen.
