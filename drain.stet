@@ -112,6 +112,8 @@ pub type Queue {
   issued: SlotSet = SlotSet(),
   // The commands that have arrived during this freeze.
   parked: SlotSet = SlotSet(),
+  // The commands that have been hurried.
+  urgent: SlotSet = SlotSet(),
   // When the drain should be over. The queue is frozen for as long as it has one.
   deadline: Ticks? = none,
   accepted_count: u64 = 0,
@@ -444,6 +446,7 @@ fn Queue.submit(edit self, command: Command, after: [Ticket]) -> Ticket fails Re
   @blockers[slot] = blockers
   @named_blockers[slot] = named_blockers
   @pending.add(slot)
+  @urgent.remove(slot)  // The slot's last command may have been hurried.
   if command.kind is :write { @writes.add(slot) }
   if not blockers.is_empty() { @blocked.add(slot) }
   if @deadline is not none { @parked.add(slot) }
@@ -464,9 +467,9 @@ inline fn Queue.writes_to_wait_for(self, command: Command) -> SlotSet {
   }
 }
 
-// Returns the oldest command that may start now, which the firmware then has to give the device.
-// After any other call that changes the queue, call this until it returns none or the device is
-// busy.
+// Returns a command that may start now, which the firmware then has to give the device. It's the
+// oldest urgent one, or the oldest of all if no urgent one may start. After any other call that
+// changes the queue, call this until it returns none or the device is busy.
 export fn Queue.issue_next(edit self) -> Job? {
   claim never allocates
   claim never frees
@@ -478,7 +481,7 @@ export fn Queue.issue_next(edit self) -> Job? {
   claim if result is some(job) {
     slot = slot_of(job.ticket)
     (old self).may_issue(slot) and job == @jobs[slot] and every other: Slot {
-      if (old self).may_issue(other) { job.ticket <= @jobs[other].ticket }
+      if (old self).may_issue(other) { not @goes_before(other, slot) }
     }
   } else {
     every slot: Slot { not (old self).may_issue(slot) }
@@ -511,7 +514,8 @@ export fn Queue.issue_next(edit self) -> Job? {
   ready = @in_flight().without(@issued).without(@blocked)
   prove every each: Slot { ready.has(each) == @may_issue(each) }
 
-  slot = try @oldest(ready)
+  urgent = ready.intersection(@urgent)
+  slot = try @oldest(if urgent.is_empty() { ready } else { urgent })
 
   // Of two writes to one block, the later waits for the earlier.
   prove every other: Slot {
@@ -525,6 +529,23 @@ export fn Queue.issue_next(edit self) -> Job? {
   @issued.add(slot)
   @history.record_issue(@jobs[slot])
   @jobs[slot]
+}
+
+// Makes a waiting or parked command urgent, so that it's issued ahead of those that aren't. It
+// still waits for all that it depends on, which don't become urgent, and for `resume` if it's
+// parked.
+export fn Queue.hurry(edit self, ticket: Ticket) fails Refusal {
+  claim never allocates
+  claim never frees
+
+  claim @continues(old self)
+  claim @keeps_freeze(old self)
+  claim @leaves_device_alone(old self)
+  claim @leaves_ends_alone(old self)
+
+  if @is_on_device(ticket) { fail :on_device }
+  if not @holds(ticket) { fail :not_waiting }
+  @urgent.add(slot_of(ticket))
 }
 
 // Records that the device has carried out a command, and returns it. If it didn't work, call

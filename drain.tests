@@ -1,3 +1,5 @@
+import ./command { Kind }
+
 const deadline: Ticks = 1000
 
 // A Queue has no `==`, because of the field that only proofs see.
@@ -5,6 +7,7 @@ fn Queue.is_same_as(self, other: Queue) -> Bool {
   (@jobs, @blockers, @deadline, @accepted_count)
       == (other.jobs, other.blockers, other.deadline, other.accepted_count)
     and (@named_blockers, @ends, @causes) == (other.named_blockers, other.ends, other.causes)
+    and @urgent == other.urgent
     and [@ended, @pending, @writes, @blocked, @issued, @parked]
       == [other.ended, other.pending, other.writes, other.blocked, other.issued, other.parked]
 }
@@ -565,4 +568,165 @@ test "a stalled drain is rescued by failing its hung write" {
   }
 
   expect queue.issue_all() == [4]
+}
+
+// Submits reads with the tags from 1 to `count`, and returns their tickets.
+fn Queue.submit_reads(edit self, count: u64) -> List<Ticket> {
+  var tickets = List<Ticket>()
+  for tag in 1..=count { tickets.push(@submit_read(tag, 0, 1)) }
+  tickets
+}
+
+test "an urgent command goes first, and the others oldest first" {
+  var queue = Queue()
+  reads = queue.submit_reads(4)
+  queue.hurry(reads[2])
+  expect queue.issue_all() == [3, 1, 2, 4]
+}
+
+test "urgent commands go in order of acceptance, and a second hurry changes nothing" {
+  var queue = Queue()
+  _ = queue.submit_write(1, 0, 8)
+  _ = queue.submit_read(2, 0, 8)
+  write = queue.submit_write(3, 8, 8)
+  read = queue.submit_read(4, 0, 8)
+  queue.hurry(read)
+  queue.hurry(write)
+
+  before = queue
+  queue.hurry(read)
+  expect queue.is_same_as(before)
+  expect queue.issue_all() == [3, 4, 1, 2]
+}
+
+test "an urgent flush goes first once its write has completed" {
+  var queue = Queue()
+  write = queue.submit_write(1, 0, 8)
+  expect queue.issue_all() == [1]
+  _ = queue.complete(write)
+
+  _ = queue.submit_read(2, 0, 8)
+  queue.hurry(queue.submit_flush(3, [write]))
+  expect queue.issue_all() == [3, 2]
+}
+
+test "a parked command that's hurried stays parked, and goes first once it's released" {
+  var queue = Queue()
+  queue.freeze(deadline)
+  for tag in 1..capacity { _ = queue.submit_write(u64(tag), u64(tag), 1) }
+  queue.hurry(queue.submit_read(capacity, 1000, 1))
+  expect queue.issue_all().is_empty()
+  expect queue.status(0) == :drained
+
+  queue.resume()
+  expect queue.issue_all() == [u64(capacity)] + List.filled_by(capacity - 1, i => u64(i + 1))
+}
+
+test "only a waiting or parked command can be hurried" {
+  var queue = Queue()
+  reads = queue.submit_reads(4)
+  expect queue.issue_next()?.ticket == reads[0]
+  issued = queue
+  expect queue.hurry(reads[0]) fails :on_device
+  expect queue.is_same_as(issued)
+
+  _ = queue.complete(reads[0])
+  queue.cancel(reads[1])
+  before = queue
+  expect queue.hurry(each(reads[0], reads[1], 0, reads[3] + capacity)) fails :not_waiting
+  expect queue.is_same_as(before)
+  expect queue.issue_all() == [3, 4]
+}
+
+test "urgency doesn't pass to a command that takes a cancelled or completed one's slot" {
+  var queue = Queue()
+  reads = queue.submit_reads(3)
+  queue.hurry(reads[1])
+  queue.hurry(reads[2])
+  queue.cancel(reads[2])
+  expect queue.collect_all() == [(3, :cancelled, reads[2])]
+  expect queue.issue_next()?.ticket == reads[1]
+  _ = queue.complete(reads[1])
+
+  expect slot_of(queue.submit_read(4, 0, 1)) == slot_of(reads[1])
+  expect slot_of(queue.submit_read(5, 0, 1)) == slot_of(reads[2])
+  expect queue.issue_all() == [1, 4, 5]
+}
+
+test "urgency doesn't pass to one that takes a failed or dropped one's slot, even by a late hurry" {
+  var queue = Queue()
+  _ = queue.submit_read(1, 0, 1)
+  write = queue.submit_write(2, 0, 8)
+  flush = queue.submit_flush(3)
+  queue.hurry(write)
+  queue.hurry(flush)
+  expect queue.issue_next()?.ticket == write
+  queue.fail(write)
+  expect queue.collect_all() == [(2, :failed, write), (3, :dropped, write)]
+
+  expect slot_of(queue.submit_read(4, 0, 1)) == slot_of(write)
+  expect slot_of(queue.submit_read(5, 0, 1)) == slot_of(flush)
+  expect queue.hurry(each(write, flush)) fails :not_waiting
+  expect queue.issue_all() == [1, 4, 5]
+}
+
+test "the stuck list and collecting ignore urgency" {
+  var queue = Queue()
+  reads = queue.submit_reads(3)
+  queue.freeze(500)
+  queue.hurry(reads[2])
+  expect queue.stuck(501) == [(1, false), (2, false), (3, false)]
+  expect queue.issue_all() == [3, 1, 2]
+
+  for at in [2, 0, 1] { queue.fail(reads[at]) }
+  expect queue.status(501) == :drained
+  expect queue.collect_all()
+    == [(1, :failed, reads[0]), (2, :failed, reads[1]), (3, :failed, reads[2])]
+}
+
+test "an urgent command waits for what it depends on, which keeps its own turn" {
+  var queue = Queue()
+  _ = queue.submit_read(1, 0, 8)
+  write = queue.submit_write(2, 0, 8)
+  _ = queue.submit_read(3, 0, 8)
+  _ = queue.submit_read(4, 0, 8)
+  queue.hurry(match each(Kind.all) {
+    :read => queue.submit_read(5, 0, 8, [write])
+    :write => queue.submit_write(5, 7, 8)
+    :flush => queue.submit_flush(5)
+  })
+
+  // Nor does it hold back a later urgent one.
+  queue.hurry(queue.submit_read(6, 0, 8))
+  for tag in [6, 1, 2, 3] { expect queue.issue_next()?.command.tag == u64(tag) }
+  _ = queue.complete(write)
+  expect queue.issue_all() == [5, 4]
+}
+
+test "urgent commands can keep another waiting, but not once the queue is frozen" {
+  var queue = Queue()
+  waiting = queue.submit_read(1, 0, 1)
+  for _ in 0..2 * capacity {
+    urgent = queue.submit_read(2, 0, 1)
+    queue.hurry(urgent)
+    expect queue.issue_next()?.ticket == urgent
+    _ = queue.complete(urgent)
+  }
+
+  queue.freeze(deadline)
+  queue.hurry(queue.submit_read(3, 0, 1))
+  expect queue.issue_all() == [1]
+  _ = queue.complete(waiting)
+  expect queue.status(0) == :drained
+}
+
+test "a command stays urgent through an aborted update and the next freeze" {
+  var queue = Queue()
+  reads = queue.submit_reads(2)
+  queue.hurry(reads[1])
+  queue.freeze(deadline)
+  queue.hurry(queue.submit_read(3, 0, 1))
+  queue.resume()
+  queue.freeze(deadline)
+  expect queue.issue_all() == [2, 3, 1]
 }

@@ -4,7 +4,7 @@ import ./slots { capacity }
 
 // Add 1 to this whenever the table's bytes or their meaning change, and at no other time.
 // test/layout.sh fails if it sees such a change and this is still the same.
-const layout_version = 2
+const layout_version = 3
 
 // Builds with the same number can take over each other's tables. It's never 0. Put it in each
 // image's header, so that the running image can turn an update down before it freezes.

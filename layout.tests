@@ -16,7 +16,7 @@ test "a stamp that's cut short, or wrong in any bit, gets a no" {
   expect not can_take_over((stamp_word ^ (u64(1) << each(0..64))).le_bytes())
 }
 
-test "a table from before commands could end gets a no" {
-  old_word = u64(number_for(1, capacity)) * 0x1_0000_0000 + 0xd7a1_5eb3
+test "a table from before commands could end, or be hurried, gets a no" {
+  old_word = u64(number_for(each(1, 2), capacity)) * 0x1_0000_0000 + 0xd7a1_5eb3
   expect not can_take_over(old_word.le_bytes())
 }

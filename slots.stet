@@ -53,6 +53,14 @@ pub inline fn SlotSet.union(self, other: SlotSet) -> SlotSet {
   both
 }
 
+pub inline fn SlotSet.intersection(self, other: SlotSet) -> SlotSet {
+  claim every slot: Slot { result.has(slot) == (@has(slot) and other.has(slot)) }
+
+  var common = self
+  for index in 0..word_count { common.words[index] &= other.words[index] }
+  common
+}
+
 pub inline fn SlotSet.without(self, other: SlotSet) -> SlotSet {
   claim every slot: Slot { result.has(slot) == (@has(slot) and not other.has(slot)) }
 

@@ -25,6 +25,7 @@ test "a set has what was added and not removed" (added: List<Slot>, removed: Lis
   expect set.is_empty() == expected.is_empty()
   expect set_of(added).without(set_of(removed)) == set
   expect set_of(added).union(set_of(removed)) == set_of(added + removed)
+  expect set_of(added).intersection(set_of(removed)) == set_of(added).without(set)
   expect set_of(added).filter(slot => not removed.has(slot)) == set
 }
 

@@ -99,6 +99,15 @@ spec fn Queue.may_issue(self, slot: Slot) -> Bool {
     and every other: Slot { not @waits_for(slot, other) }
 }
 
+// Which of two commands has the earlier turn, if both may start.
+spec fn Queue.goes_before(self, slot: Slot, other: Slot) -> Bool {
+  if @urgent.has(slot) == @urgent.has(other) {
+    @jobs[slot].ticket < @jobs[other].ticket
+  } else {
+    @urgent.has(slot)
+  }
+}
+
 spec fn Queue.is_late(self, now: Ticks) -> Bool { @deadline is some(deadline) and now > deadline }
 
 spec fn Queue.is_stuck(self, slot: Slot, now: Ticks) -> Bool {
