@@ -7,7 +7,7 @@ import ../drain { End, Ended, Job, Queue, Status, Stuck, Ticket }
 import ../slots { capacity }
 
 type Stage = parked | waiting | issued
-type Pending { job: Job, after: List<Ticket>, stage: Stage }
+type Pending { job: Job, after: List<Ticket>, stage: Stage, is_urgent: Bool = false }
 type Model { pending: List<Pending> = [], ended: List<Ended> = [], deadline: u64? = none }
 
 fn blocks(command: Command) -> List<Int> {
@@ -25,9 +25,11 @@ fn Pending.depends_on(self, earlier: Job) -> Bool {
   }
 }
 
-fn Model.issue_next(edit self) -> Job? {
+fn Model.issue_next(edit self) -> Job? { @issue_first(true) else @issue_first(false) }
+
+fn Model.issue_first(edit self, is_urgent: Bool) -> Job? {
   for at in 0..@pending.size {
-    if @pending[at].stage != :waiting { continue }
+    if @pending[at].stage != :waiting or @pending[at].is_urgent != is_urgent { continue }
     if @pending[..at].any(earlier => @pending[at].depends_on(earlier.job)) { continue }
     @pending[at].stage = :issued
     return @pending[at].job
@@ -94,6 +96,7 @@ type Step =
   | fail_issued(u8)
   | fail_any(u8)
   | cancel(u8)
+  | hurry(u8)
   | collect
   | freeze(Small)
   | resume
@@ -177,6 +180,19 @@ fn Pair.cancel(edit self, ticket: Ticket) {
   }
 }
 
+fn Pair.hurry(edit self, ticket: Ticket) {
+  match @model.stage_of(ticket) {
+    none => { expect @queue.hurry(ticket) fails :not_waiting }
+    some(:issued) => { expect @queue.hurry(ticket) fails :on_device }
+    some(:waiting | :parked) => {
+      @queue.hurry(ticket)
+      for edit each in @model.pending {
+        if each.job.ticket == ticket { each.is_urgent = true }
+      }
+    }
+  }
+}
+
 fn Pair.freeze(edit self, deadline: u64) {
   if @model.deadline is none {
     @queue.freeze(deadline)
@@ -209,6 +225,7 @@ fn Pair.run(edit self, step: Step) {
     :fail_issued(choice) => if @pick_issued(choice) is some(ticket) { @fail(ticket) }
     :fail_any(choice) => @fail(@pick(choice))
     :cancel(choice) => @cancel(@pick(choice))
+    :hurry(choice) => @hurry(@pick(choice))
     :collect => { expect @queue.collect() == @model.collect() }
     :freeze(allowed) => @freeze(@now + allowed)
     :resume => @resume()
@@ -255,6 +272,7 @@ test "the queue agrees with the model" (steps: List<Step>) {
 test "the queue agrees with the model as the table fills and empties" {
   var rng = random.new(each(1..=3)), pair = Pair {}, was_full = false
   can_end = each(false, true)
+  can_hurry = each(false, true)
   for turn in 0..24 * capacity {
     submit_share = if turn % (8 * capacity) < 4 * capacity { 60 } else { 10 }
     choice = u8(rng.below(256))
@@ -279,6 +297,7 @@ test "the queue agrees with the model as the table fills and empties" {
       })
     }
 
+    if can_hurry and rng.below(8) == 0 { pair.run(:hurry(u8(rng.below(256)))) }
     if turn % 100 == 0 { pair.compare_stuck() }
     if pair.model.is_full() { was_full = true }
   }
