@@ -20,6 +20,7 @@ claim never uses History.record_issue except [Queue.issue_next]
 claim never uses History.record_completion except [Queue.complete]
 claim never uses History.record_end except [Queue.fail, Queue.cancel]
 claim never uses History.record_collection except [Queue.collect]
+claim never uses History.record_hurry except [Queue.hurry]
 claim never uses History.record_freeze except [Queue.freeze]
 claim never uses History.record_resume except [Queue.resume]
 
@@ -228,6 +229,14 @@ pub type Queue {
         and @parked.has(slot) == @history.parked.has(ticket)
     }
   }
+  // A command is urgent exactly when its own ticket has been hurried, so it never inherits that
+  // from its slot. No ticket is hurried before it's given out.
+  claim every slot: Slot {
+    if @pending.has(slot) {
+      @urgent.has(slot) == @history.hurried.has(@jobs[slot].ticket)
+    }
+  }
+  claim every ticket in @history.hurried { @history.has_given(ticket) }
   // Those that wait to be collected ended just as the table says, and haven't been collected yet.
   claim every slot: Slot {
     if @ended.has(slot) {
@@ -481,7 +490,7 @@ export fn Queue.issue_next(edit self) -> Job? {
   claim if result is some(job) {
     slot = slot_of(job.ticket)
     (old self).may_issue(slot) and job == @jobs[slot] and every other: Slot {
-      if (old self).may_issue(other) { not @goes_before(other, slot) }
+      if (old self).may_issue(other) { not @history.goes_before(@jobs[other].ticket, job.ticket) }
     }
   } else {
     every slot: Slot { not (old self).may_issue(slot) }
@@ -514,8 +523,8 @@ export fn Queue.issue_next(edit self) -> Job? {
   ready = @in_flight().without(@issued).without(@blocked)
   prove every each: Slot { ready.has(each) == @may_issue(each) }
 
-  urgent = ready.intersection(@urgent)
-  slot = try @oldest(if urgent.is_empty() { ready } else { urgent })
+  slot = try @first_in_turn(ready)
+  prove @may_issue(slot)
 
   // Of two writes to one block, the later waits for the earlier.
   prove every other: Slot {
@@ -543,9 +552,24 @@ export fn Queue.hurry(edit self, ticket: Ticket) fails Refusal {
   claim @leaves_device_alone(old self)
   claim @leaves_ends_alone(old self)
 
+  spec before = old @history
+  claim succeeds
+    == (before.has_given(ticket) and not before.has_issued(ticket) and not before.has_ended(ticket))
+  claim if fails reason {
+    reason == if before.is_on_device(ticket) { :on_device } else { :not_waiting }
+  }
+
+  claim if succeeds and not before.hurried.has(ticket) {
+    identical(self, Queue { ..old self, urgent: @urgent, history: @history })
+      and @history.adds_hurry_to(before, ticket)
+  } else {
+    identical(self, old self)
+  }
+
   if @is_on_device(ticket) { fail :on_device }
   if not @holds(ticket) { fail :not_waiting }
   @urgent.add(slot_of(ticket))
+  @history.record_hurry(ticket)
 }
 
 // Records that the device has carried out a command, and returns it. If it didn't work, call
@@ -968,6 +992,21 @@ inline fn Queue.awaits_collection(self, ticket: Ticket) -> Bool {
 
 inline fn Queue.is_on_device(self, ticket: Ticket) -> Bool {
   @holds(ticket) and @issued.has(slot_of(ticket))
+}
+
+// Returns the oldest urgent candidate, or the oldest of all if none is urgent.
+inline fn Queue.first_in_turn(self, candidates: SlotSet) -> Slot? {
+  claim (result is none) == candidates.is_empty()
+  claim if result is some(best) {
+    candidates.has(best) and every slot: Slot {
+      if candidates.has(slot) and @pending.has(slot) and @pending.has(best) {
+        not @history.goes_before(@jobs[slot].ticket, @jobs[best].ticket)
+      }
+    }
+  }
+
+  urgent = candidates.intersection(@urgent)
+  @oldest(if urgent.is_empty() { candidates } else { urgent })
 }
 
 inline fn Queue.oldest(self, candidates: SlotSet) -> Slot? {

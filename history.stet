@@ -35,6 +35,7 @@ pub type History {
   pub readonly completed: ProofOnly<List<Ticket>> = proof_only([]),
   pub readonly ended: ProofOnly<List<Ending>> = proof_only([]),
   pub readonly collected: ProofOnly<List<Ticket>> = proof_only([]),
+  pub readonly hurried: ProofOnly<List<Ticket>> = proof_only([]),
   // The deadline of the freeze that's under way, and the commands that have arrived during it.
   pub readonly deadline: ProofOnly<Ticks?> = proof_only(none),
   pub readonly parked: ProofOnly<List<Ticket>> = proof_only([]),
@@ -59,6 +60,11 @@ pub inline fn History.record_end(edit self, job: Job, end: End, cause: Ticket) {
 
 pub inline fn History.record_collection(edit self, ticket: Ticket) {
   @collected = proof_only(@collected + [ticket])
+}
+
+// Only a command's first hurry is an event.
+pub inline fn History.record_hurry(edit self, ticket: Ticket) {
+  @hurried = proof_only(if @hurried.has(ticket) { @hurried } else { @hurried + [ticket] })
 }
 
 pub inline fn History.record_freeze(edit self, deadline: Ticks) { @deadline = proof_only(deadline) }
@@ -90,6 +96,10 @@ pub spec fn History.adds_completion_to(self, before: History, ticket: Ticket) ->
 
 pub spec fn History.adds_collection_to(self, before: History, ticket: Ticket) -> Bool {
   identical(self, History { ..before, collected: before.collected + [ticket] })
+}
+
+pub spec fn History.adds_hurry_to(self, before: History, ticket: Ticket) -> Bool {
+  identical(self, History { ..before, hurried: before.hurried + [ticket] })
 }
 
 pub spec fn History.adds_freeze_to(self, before: History, deadline: Ticks) -> Bool {
@@ -132,6 +142,11 @@ pub spec fn History.has_finished(self, ticket: Ticket) -> Bool {
 
 pub spec fn History.is_on_device(self, ticket: Ticket) -> Bool {
   @has_issued(ticket) and not @has_finished(ticket)
+}
+
+// Which of two commands has the earlier turn, if both may start.
+pub spec fn History.goes_before(self, ticket: Ticket, other: Ticket) -> Bool {
+  if @hurried.has(ticket) == @hurried.has(other) { ticket < other } else { @hurried.has(ticket) }
 }
 
 pub spec fn History.is_in_flight(self, job: Job) -> Bool {

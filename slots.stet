@@ -35,6 +35,7 @@ pub spec fn SlotSet.room_left(self) -> Int {
 pub inline fn SlotSet.add(edit self, slot: Slot) {
   claim every other: Slot { @has(other) == (other == slot or (old self).has(other)) }
   claim (old self).has(slot) or @room_left() < (old self).room_left()
+  claim if (old self).has(slot) { self == old self }
 
   @words[slot / 64] |= bit(slot)
 }

@@ -10,6 +10,7 @@ spec fn Queue.continues(self, before: Queue) -> Bool {
     and starts_with(@history.completed, before.history.completed)
     and starts_with(@history.ended, before.history.ended)
     and starts_with(@history.collected, before.history.collected)
+    and starts_with(@history.hurried, before.history.hurried)
 }
 
 spec fn starts_with<T: Exact>(items: [T], start: [T]) -> Bool {
@@ -99,15 +100,6 @@ spec fn Queue.may_issue(self, slot: Slot) -> Bool {
     and every other: Slot { not @waits_for(slot, other) }
 }
 
-// Which of two commands has the earlier turn, if both may start.
-spec fn Queue.goes_before(self, slot: Slot, other: Slot) -> Bool {
-  if @urgent.has(slot) == @urgent.has(other) {
-    @jobs[slot].ticket < @jobs[other].ticket
-  } else {
-    @urgent.has(slot)
-  }
-}
-
 spec fn Queue.is_late(self, now: Ticks) -> Bool { @deadline is some(deadline) and now > deadline }
 
 spec fn Queue.is_stuck(self, slot: Slot, now: Ticks) -> Bool {
@@ -151,6 +143,7 @@ spec fn Queue.has_added(
   before.is_free(slot)
     and @pending.has(slot)
     and not @issued.has(slot)
+    and not @urgent.has(slot)
     and @jobs[slot].ticket == ticket
     and @jobs[slot].command == command
     and @named[slot] == after
@@ -191,6 +184,7 @@ spec fn Queue.is_same_at(self, before: Queue, slot: Slot) -> Bool {
     and @pending.has(slot) == before.pending.has(slot)
     and @issued.has(slot) == before.issued.has(slot)
     and @parked.has(slot) == before.parked.has(slot)
+    and @urgent.has(slot) == before.urgent.has(slot)
     and @ended.has(slot) == before.ended.has(slot)
     and @ends[slot] == before.ends[slot]
     and @causes[slot] == before.causes[slot]
