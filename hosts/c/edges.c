@@ -159,6 +159,38 @@ static void a_command_waits_for_all_that_it_names(void) {
   }
 }
 
+static void hurry(uint64_t ticket) {
+  assert(drain_Queue_hurry(&queue, ticket).kind == drain_NothingOrRefusal_ok);
+}
+
+static void a_command_in_any_slot_can_be_hurried(void) {
+  for (int urgent = 0; urgent < drain_capacity; urgent++) {
+    boot();
+    uint64_t writes[drain_capacity];
+    for (int i = 0; i < drain_capacity; i++) writes[i] = write_blocks(i, 1);
+    ASSERT_REFUSED(Nothing, drain_Queue_hurry(&queue, writes[urgent] + (1ull << 32)), not_waiting);
+    hurry(writes[urgent]);
+
+    // A second hurry leaves every byte alone too.
+    memcpy(&before, &queue, sizeof queue);
+    hurry(writes[urgent]);
+    assert(memcmp(&before, &queue, sizeof queue) == 0);
+
+    issue(writes[urgent]);
+    ASSERT_REFUSED(Nothing, drain_Queue_hurry(&queue, writes[urgent]), on_device);
+    complete(writes[urgent]);
+
+    // The table has one free slot, so this takes the urgent command's.
+    uint64_t newest = write_blocks(urgent, 1);
+    ASSERT_REFUSED(Nothing, drain_Queue_hurry(&queue, writes[urgent]), not_waiting);
+    for (int i = 0; i < drain_capacity; i++) {
+      if (i != urgent) issue(writes[i]);
+    }
+
+    issue(newest);
+  }
+}
+
 static void refusals_change_nothing(void) {
   boot();
   uint64_t ticket = write_blocks(0, 1);
@@ -168,6 +200,8 @@ static void refusals_change_nothing(void) {
                  bad_range);
   ASSERT_REFUSED(U64, drain_Queue_submit_flush(&queue, 0, unknown), unknown_dependency);
   ASSERT_REFUSED(Command, drain_Queue_complete(&queue, ticket), not_issued);
+  ASSERT_REFUSED(Nothing, drain_Queue_hurry(&queue, 0), not_waiting);
+  ASSERT_REFUSED(Nothing, drain_Queue_hurry(&queue, UINT64_MAX), not_waiting);
   ASSERT_REFUSED(Nothing, drain_Queue_resume(&queue), not_frozen);
 
   assert(drain_Queue_freeze(&queue, 10).kind == drain_NothingOrRefusal_ok);
@@ -181,5 +215,6 @@ int main(void) {
   ended_commands_come_back_whole();
   writes_are_ordered_on_all_64_bits();
   a_command_waits_for_all_that_it_names();
+  a_command_in_any_slot_can_be_hurried();
   refusals_change_nothing();
 }

@@ -1,6 +1,6 @@
 // Hosts, a device and an updater share one queue from their own threads, under a lock, as interrupt
 // handlers on several cores would. The device completes or fails commands in any order, the hosts
-// cancel some, and the rules are checked against records that this file keeps for itself.
+// hurry and cancel some, and the rules are checked against records that this file keeps for itself.
 #undef NDEBUG
 #include <assert.h>
 #include <pthread.h>
@@ -17,6 +17,7 @@ enum { HOSTS = 3, COMMANDS = 200000, BLOCKS = 512, MAX_BLOCK_COUNT = 8 };
 typedef struct {
   drain_Job job;
   int dependency;  // The tag of a command that this one named, or -1.
+  bool is_urgent;
   bool is_issued, is_finished, is_back;  // It's back once it has completed or been collected.
   drain_End end;
   uint64_t cause;  // This is 0 unless the command has ended.
@@ -30,7 +31,7 @@ static int submitted, finished, returned, oldest_unfinished, oldest_not_back;
 static int first_parked = -1;  // This is -1 unless the queue is frozen.
 static uint64_t deadline;
 static int held[drain_capacity], held_count;
-static int swaps, aborts, rescues, times_full, failed_dependencies, collected[3];
+static int swaps, aborts, rescues, times_full, failed_dependencies, collected[3], overtakes;
 
 // The clock counts finished commands, so a deadline doesn't depend on the machine's speed.
 static uint64_t now(void) { return finished; }
@@ -115,17 +116,27 @@ static void submit_one(unsigned *seed) {
   records[submitted++] = (Record){.job = {result.ok, command}, .dependency = dependency};
 }
 
-static void try_cancel(int tag) {
-  drain_NothingOrRefusal result = drain_Queue_cancel(queue, records[tag].job.ticket);
+// Checks the answer to a cancel or a hurry, and says whether it was accepted.
+static bool check_waiting(int tag, drain_NothingOrRefusal result) {
   if (!records[tag].is_finished && !records[tag].is_issued) {
     assert(result.kind == drain_NothingOrRefusal_ok);
-    record_end(tag, drain_End_cancelled);
-    return;
+    return true;
   }
 
   assert(result.kind == drain_NothingOrRefusal_failed);
   assert(result.failed ==
          (records[tag].is_finished ? drain_Refusal_not_waiting : drain_Refusal_on_device));
+  return false;
+}
+
+static void try_cancel(int tag) {
+  uint64_t ticket = records[tag].job.ticket;
+  if (check_waiting(tag, drain_Queue_cancel(queue, ticket))) record_end(tag, drain_End_cancelled);
+}
+
+static void try_hurry(int tag) {
+  uint64_t ticket = records[tag].job.ticket;
+  if (check_waiting(tag, drain_Queue_hurry(queue, ticket))) records[tag].is_urgent = true;
 }
 
 static void collect_one(void) {
@@ -144,12 +155,15 @@ static void collect_one(void) {
 
 // A host only cancels once the table has been full, and at most once for each 50 commands.
 static void run_host(unsigned *seed) {
-  static int next_cancel;
+  static int next_cancel, next_hurry = drain_capacity;
   if (rand_r(seed) % 8 == 0) {
     collect_one();
   } else if (times_full > 0 && submitted >= next_cancel) {
     try_cancel(submitted - 1 - rand_r(seed) % drain_capacity);
     next_cancel = submitted + 50;
+  } else if (submitted >= next_hurry) {
+    try_hurry(submitted - 1 - rand_r(seed) % drain_capacity);
+    next_hurry = submitted + rand_r(seed) % 4;
   } else {
     submit_one(seed);
   }
@@ -171,6 +185,16 @@ static void check_issue(drain_Job job) {
   }
 }
 
+// Issuing a command releases no other, so of two that are issued in a row, both could have started.
+static void check_turns(int first, int second) {
+  if (records[first].is_urgent == records[second].is_urgent) {
+    assert(first < second);
+  } else {
+    assert(records[first].is_urgent);
+    if (first > second) overtakes++;
+  }
+}
+
 static void fail(int tag) {
   assert(drain_Queue_fail(queue, records[tag].job.ticket).kind == drain_NothingOrRefusal_ok);
   record_end(tag, drain_End_failed);
@@ -187,8 +211,10 @@ static void run_device(unsigned *seed) {
   // Let the hosts fill the table first, which would otherwise be up to the scheduler.
   if (times_full == 0) return;
 
+  int held_before = held_count;
   for (drain_JobOrNone next; (next = drain_Queue_issue_next(queue)).is_some;) {
     check_issue(next.value);
+    if (held_count > held_before) check_turns(held[held_count - 1], next.value.command.tag);
     records[next.value.command.tag].is_issued = true;
     held[held_count++] = next.value.command.tag;
   }
@@ -310,6 +336,8 @@ int main(void) {
   printf("%d failed, %d cancelled, %d dropped, %d rescues, %d failed dependencies\n",
          collected[drain_End_failed], collected[drain_End_cancelled], collected[drain_End_dropped],
          rescues, failed_dependencies);
+  printf("an urgent command overtook an older one %d times\n", overtakes);
+  assert(overtakes > 0);
   assert(swaps > 0 && aborts > 0 && times_full > 0 && rescues > 0 && failed_dependencies > 0);
   for (int end = 0; end < 3; end++) assert(collected[end] > 0);
 }
