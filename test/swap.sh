@@ -36,6 +36,10 @@ for name in same updated; do
   # Commands that have ended cross the swap too.
   old/image rescue ended_$name
   $name/image collect ended_$name
+
+  # So does a parked command's urgency.
+  old/image hurry urgent_$name
+  $name/image release urgent_$name
 done
 
 # Each capacity has its own number, which isn't 0.

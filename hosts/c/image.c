@@ -113,6 +113,32 @@ static void collect(const drain_Queue *handed_over) {
   assert(!drain_Queue_issue_next(&queue).is_some);
 }
 
+// Sets up a table, freezes it and fills it with parked writes, and then a read that it hurries.
+static void hurry(drain_Queue *queue) {
+  drain_Queue_new(queue);
+  assert(drain_Queue_freeze(queue, 500).kind == drain_NothingOrRefusal_ok);
+  for (int tag = 1; tag < drain_capacity; tag++) {
+    accepted(drain_Queue_submit_write(queue, tag, tag, 1, no_dependencies));
+  }
+
+  uint64_t read = accepted(drain_Queue_submit_read(queue, drain_capacity, 1000, 1, no_dependencies));
+  assert(drain_Queue_hurry(queue, read).kind == drain_NothingOrRefusal_ok);
+  assert(drain_Queue_status(queue, 0) == drain_Status_drained);
+}
+
+// Takes over the table that `hurry` left, and issues the read and then the writes.
+static void release(const drain_Queue *handed_over) {
+  static drain_Queue queue;
+  take_over(&queue, handed_over);
+  assert(drain_Queue_resume(&queue).kind == drain_NothingOrRefusal_ok);
+  for (uint64_t turn = 0; turn < drain_capacity; turn++) {
+    drain_JobOrNone next = drain_Queue_issue_next(&queue);
+    assert(next.is_some && next.value.command.tag == (turn == 0 ? drain_capacity : turn));
+  }
+
+  assert(!drain_Queue_issue_next(&queue).is_some);
+}
+
 int main(int count, char **words) {
   if (count == 2 && strcmp(words[1], "number") == 0) {
     printf("%d\n", drain_layout_number);
@@ -128,8 +154,12 @@ int main(int count, char **words) {
     rescue(map_memory(words[2], PROT_READ | PROT_WRITE));
   } else if (count == 3 && strcmp(words[1], "collect") == 0) {
     collect(map_memory(words[2], PROT_READ));
+  } else if (count == 3 && strcmp(words[1], "hurry") == 0) {
+    hurry(map_memory(words[2], PROT_READ | PROT_WRITE));
+  } else if (count == 3 && strcmp(words[1], "release") == 0) {
+    release(map_memory(words[2], PROT_READ));
   } else {
-    fputs("usage: image number | image park|ask|resume|rescue|collect FILE\n", stderr);
+    fputs("usage: image number | image park|ask|resume|rescue|collect|hurry|release FILE\n", stderr);
     return 2;
   }
 }
