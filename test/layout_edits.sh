@@ -47,6 +47,7 @@ expect_caught slots.stet 's|(slot % 64) }|(63 - slot % 64) }|; s|trailing_zeros|
   s|@word &= @word - 1|@word \&= ~bit(slot)|'
 expect_caught drain.stet 's/if now > deadline/if now >= deadline/'
 expect_caught drain.stet 's/@causes\[slot\] = cause/@causes[slot] = @jobs[slot].ticket/'
+expect_caught drain.stet 's/candidates.intersection(@urgent)/candidates.without(@urgent)/'
 
 # The table holds something that no call uses yet, and is no larger.
 expect_caught drain.stet 's/^  history: History,/&\n  is_paused: Bool = false,/'

@@ -16,7 +16,7 @@ static union {
 
 static uint64_t hash, now = 1ull << 40;
 static uint64_t given[TURNS], held[drain_capacity];
-static size_t given_count, held_count, times_full, times_stuck, times_collected[3];
+static size_t given_count, held_count, times_full, times_stuck, times_hurried, times_collected[3];
 
 static uint64_t mix(uint64_t bits) {
   bits = (bits ^ bits >> 32) * 0x9e3779b97f4a7c15;
@@ -92,6 +92,14 @@ static void cancel(void) {
   record(drain_Queue_cancel(&table.queue, ticket).kind == drain_NothingOrRefusal_ok);
 }
 
+static void hurry(void) {
+  if (given_count < 32) return;
+  uint64_t ticket = given[given_count - 1 - draw() % 32];
+  bool is_accepted = drain_Queue_hurry(&table.queue, ticket).kind == drain_NothingOrRefusal_ok;
+  times_hurried += is_accepted;
+  record(is_accepted);
+}
+
 static void collect(void) {
   drain_EndedOrNone next = drain_Queue_collect(&table.queue);
   if (!next.is_some) return;
@@ -137,6 +145,8 @@ int main(void) {
       cancel();
     } else if (choice > 85) {
       collect();
+    } else if (choice > 81) {
+      hurry();
     } else if (choice % 2 == 0) {
       issue();
     } else {
@@ -146,7 +156,7 @@ int main(void) {
     record_state();
   }
 
-  if (times_full == 0 || times_stuck == 0) abort();
+  if (times_full == 0 || times_stuck == 0 || times_hurried == 0) abort();
   for (int end = 0; end < 3; end++) {
     if (times_collected[end] == 0) abort();
   }
