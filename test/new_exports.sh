@@ -80,3 +80,13 @@ $usual_claims  claim @leaves_device_alone(old self)
   _ = @collect()
 }"
 expect_failure "drain_Queue_tidy has to claim leaves_ends_alone" "$project/test/header.sh"
+
+# These make a command urgent that nobody hurried, or undo a hurry.
+add 'export fn Queue.favor(edit self, slot: Slot) { @urgent.add(slot) }'
+expect_unproved Queue.favor
+
+add 'export fn Queue.calm(edit self) { @urgent = SlotSet() }'
+expect_unproved Queue.calm
+
+add 'export fn Queue.promote(edit self, ticket: Ticket) { @history.record_hurry(ticket) }'
+expect_failure "breaks a .claim never uses History.record_hurry" stet check drain.stet
