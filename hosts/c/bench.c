@@ -17,11 +17,16 @@ static double nanoseconds(void) {
   return time.tv_sec * 1e9 + time.tv_nsec;
 }
 
-static void submit(bool is_write, uint64_t block) {
+static uint64_t submit(bool is_write, uint64_t block) {
   drain_U64OrRefusal result = is_write
                                   ? drain_Queue_submit_write(&queue, 0, block, 8, no_dependencies)
                                   : drain_Queue_submit_read(&queue, 0, block, 8, no_dependencies);
   if (result.kind != drain_U64OrRefusal_ok) abort();
+  return result.ok;
+}
+
+static void hurry(uint64_t ticket) {
+  if (drain_Queue_hurry(&queue, ticket).kind != drain_NothingOrRefusal_ok) abort();
 }
 
 static uint64_t issue(void) {
@@ -57,6 +62,23 @@ static void time_backlog(const char *name, int stride) {
   for (uint64_t turn = drain_capacity; turn < drain_capacity + COMMANDS; turn++) {
     complete(issue());
     submit(true, turn * stride);
+  }
+
+  printf("%-42s %6.0f ns a command\n", name, (nanoseconds() - start) / COMMANDS);
+}
+
+// The table stays full of reads that haven't been issued, of which `urgent_count` are urgent.
+static void time_urgent(const char *name, int urgent_count) {
+  drain_Queue_new(&queue);
+  for (int i = 0; i < drain_capacity; i++) {
+    uint64_t ticket = submit(false, 0);
+    if (i < urgent_count) hurry(ticket);
+  }
+
+  double start = nanoseconds();
+  for (int turn = 0; turn < COMMANDS; turn++) {
+    complete(issue());
+    hurry(submit(false, 0));
   }
 
   printf("%-42s %6.0f ns a command\n", name, (nanoseconds() - start) / COMMANDS);
@@ -99,6 +121,8 @@ int main(void) {
   time_steady("writes, a full table on the device", drain_capacity, true);
   time_backlog("writes, a full table ready to issue", 8);
   time_backlog("writes, a full table for the same blocks", 0);
+  time_urgent("urgent reads, past a full table", 1);
+  time_urgent("urgent reads, a full table of them", drain_capacity);
   time_failure("a write with a full table of flushes", false);
   time_failure("a write with a full table in one chain", true);
 }
