@@ -1,5 +1,5 @@
 # drain
-A storage controller's command queue, for C firmware that has to swap in a new image while hosts keep sending commands. The firmware freezes the queue, lets the commands in flight drain, swaps, and resumes the commands that were parked meanwhile. A command can also fail or be cancelled, which drops those that needed it. The queue is one 30 KB struct with room for 256 commands, and needs no heap or C library.
+A storage controller's command queue, for C firmware that has to swap in a new image while hosts keep sending commands. The firmware freezes the queue, lets the commands in flight drain, swaps, and resumes the commands that were parked meanwhile. A command can also fail or be cancelled, which drops those that needed it, or be hurried ahead of the rest. The queue is one 30 KB struct with room for 256 commands, and needs no heap or C library.
 
 ## Build and run
 ```sh
@@ -52,10 +52,11 @@ int main(void) {
 |-|-|
 | `new` | Sets up the table, at boot. |
 | `submit_read`, `submit_write`, `submit_flush` | Accepts a command and returns its ticket, or refuses it, as when the table is full. `after` lists the tickets of any commands that it depends on. |
-| `issue_next` | Returns the oldest command that may start. After each submit, completion, failure, cancel or resume, call it until it returns none or the device is busy. |
+| `issue_next` | Returns the oldest urgent command that may start, or else the oldest of any that may. After each submit, completion, failure, cancel or resume, call it until it returns none or the device is busy. |
 | `complete` | Reports that the device has carried out a ticket, and returns its command. |
 | `fail` | Reports that a ticket on the device has failed. It's refused just as `complete` is. |
 | `cancel` | Takes back a waiting or parked ticket. It's refused as `on_device` if the device has it, and as `not_waiting` for any other. |
+| `hurry` | Makes a waiting or parked ticket urgent. It's refused just as `cancel` is. |
 | `collect` | Returns the earliest accepted command that has failed, been cancelled or been dropped, and frees its slot. After each failure or cancel, call it until it returns none. |
 | `freeze` | Parks new commands from now on, and sets the drain's deadline. |
 | `status` | Says `running`, `draining`, `stalled` or `drained`. Only swap on `drained`. |
@@ -74,7 +75,7 @@ The firmware has to:
 - **Keep the table across the swap.** See Swapping images, below.
 - **Provide** `memmove`, `memset` and `memcmp`, on a 64-bit processor.
 
-At worst, the time that `new`, `complete`, `fail` and `cancel` take grows with the square of `capacity`. Other calls are at most linear in `capacity` and the length of `after`. On one x86-64 machine, submitting, issuing and completing a command took about 30 ns for a read, 70 to 100 ns for a write with 32 on the device, and 1.3 µs with a full table of writes to the same blocks (hosts/c/bench.c). With 1,024 slots, that last case took 10 to 20 µs. A failure that dropped a full table of flushes took about 5 µs, and collecting each took 200 ns. One that dropped a full table of writes to the same blocks, each naming the one before, took 75 µs, or 1.3 ms with 1,024 slots.
+At worst, the time that `new`, `complete`, `fail` and `cancel` take grows with the square of `capacity`. Other calls are at most linear in `capacity` and the length of `after`. On one x86-64 machine, submitting, issuing and completing a command took about 30 ns for a read, 70 to 100 ns for a write with 32 on the device, and 1.3 µs with a full table of writes to the same blocks (hosts/c/bench.c). With 1,024 slots, that last case took 10 to 20 µs. A failure that dropped a full table of flushes took about 5 µs, and collecting each took 200 ns. One that dropped a full table of writes to the same blocks, each naming the one before, took 75 µs, or 1.3 ms with 1,024 slots. `hurry` takes constant time, and a read took about 500 ns with a full table of urgent ones.
 
 ## When a command fails or is cancelled
 A command that doesn't complete *ends*, as `failed`, `cancelled` or `dropped`. The call that fails or cancels one also drops every command that can no longer go ahead, parked or not, through a chain of any length. A command is dropped if:
@@ -117,6 +118,36 @@ int main(void) {
 }
 ```
 
+## Hurrying a command
+`hurry` makes a waiting or parked command *urgent*, whether or not the queue is frozen. Of the commands that may start, the urgent ones are issued first, in the order that they were accepted, and then the others, oldest first. A second hurry changes nothing, and nothing undoes one, though the command can still be cancelled. The stuck list and `collect` ignore urgency. Here a read goes ahead of a write that was parked before it:
+```c
+#include <assert.h>
+#include "drain.h"
+
+static drain_Queue queue;
+
+int main(void) {
+  drain_U64Slice no_dependencies = {0};
+  drain_Queue_new(&queue);
+  drain_Queue_freeze(&queue, 500);
+  drain_Queue_submit_write(&queue, 1, 0, 8, no_dependencies);
+  drain_U64OrRefusal read = drain_Queue_submit_read(&queue, 2, 1000, 1, no_dependencies);
+  if (read.kind != drain_U64OrRefusal_ok) return 1;
+
+  drain_Queue_hurry(&queue, read.ok);
+  assert(!drain_Queue_issue_next(&queue).is_some);  // It's urgent, but still parked.
+
+  drain_Queue_resume(&queue);  // Either image can do this.
+  assert(drain_Queue_issue_next(&queue).value.command.tag == 2);
+  assert(drain_Queue_issue_next(&queue).value.command.tag == 1);
+}
+```
+
+It has these limits:
+- **A steady stream of urgent commands may keep the others waiting for as long as it lasts.** It can't hold up a drain that way, since a freeze parks new commands, urgent or not.
+- **An urgent command still waits for all that it depends on,** and those don't become urgent. So a hurried flush waits for every earlier write, and a hurried write for earlier ones to its blocks. To bring it forward, hurry those too.
+- **A hurried read may pass an earlier write to its blocks,** and see the old data. Any read may, but hurrying makes it likely, so name the write in `after` if that matters.
+
 ## Swapping images
 The new image may have another build of this library. Each build has a layout number, the constant `drain_layout_number`, which fits in 32 bits and is never 0. Builds with the same number can take over each other's tables. It changes with `capacity`, and with the table's bytes or their meaning, but not with an ordinary update.
 
@@ -130,7 +161,7 @@ Setting up a table overwrites the number of any earlier one at that address. A t
 - **The check isn't a checksum.** It only reads the first 8 bytes, so it says yes to a table that's damaged or cut short after those, or to an old copy of one.
 
 ## What's proved
-The proofs keep a history of every command that's been accepted, issued, completed, ended and collected since `new` (history.stet), which isn't in the built library. These hold after any sequence of calls, and bind any code that's added to change the table:
+The proofs keep a history of every command that's been accepted, hurried, issued, completed, ended and collected since `new` (history.stet), which isn't in the built library. These hold after any sequence of calls, and bind any code that's added to change the table:
 - No command is lost. Each one that's accepted stays in the table, unchanged, until it completes or is collected. None comes back twice, or in both ways.
 - No command is issued twice, and each is issued just as it was accepted. None completes twice, or without being issued.
 - No command is issued before all that it depends on have completed or ended. None is accepted that names a ticket from the future, or one that's waiting to be collected.
@@ -138,11 +169,13 @@ The proofs keep a history of every command that's been accepted, issued, complet
 - A flush is only issued once each earlier write has completed or been cancelled, unless that write had ended before the flush arrived.
 - The writes to a block that are issued go in the order they arrived, and one at a time, whatever freezes and resumes come between.
 - A freeze lasts until `resume`, and a command that arrives during it isn't issued before then.
+- A command is urgent exactly when its own ticket has been hurried, so urgency never passes to a later command in the same slot. The rules above hold for urgent commands too.
 
 These are proved of each call:
 - A command with a good range, and only real tickets in `after`, none of them waiting to be collected, is accepted whenever there's a free slot, until the tickets run out after about 2^64 / `capacity` commands.
-- `issue_next` returns the oldest command that may start, and returns none only if there's no such command.
-- A completion or a failure is accepted exactly when it names a command that's issued and hasn't completed or ended. A cancel is accepted exactly when it names one that's waiting or parked.
+- `issue_next` returns the oldest urgent command that may start, or if there's none, the oldest of any that may. It returns none only if no command may start.
+- A completion or a failure is accepted exactly when it names a command that's issued and hasn't completed or ended. A cancel or a hurry is accepted exactly when it names one that's waiting or parked.
+- `hurry` makes that command urgent, and changes nothing else. If it's urgent already, nothing changes at all.
 - `fail` and `cancel` end that command, drop all that have a reason to be dropped, and end no other. The cause of each is the ticket that was passed.
 - `collect` returns the earliest accepted command that has ended and hasn't been collected, with its end and cause, and frees its slot. It returns none only if there's no such command.
 - A refusal gives a true reason, and changes nothing. `full` never hides a `failed_dependency`.
@@ -159,13 +192,13 @@ drain.h lists the claims above each type and function. test/header.sh fails if i
 ## Where the proofs stop
 - **They're about the Stet source.** The compiler and the generated C are trusted.
 - **The firmware has to do its part,** as listed under Use. The library can't tell whether it gives the device each command that `issue_next` returns, or only completes or fails what the device has really let go of, or ever collects. Calling `new` again forgets every command and gives out the same tickets again, so reset the device first.
-- **A new export could call `resume`, `issue_next`, `complete`, `fail`, `cancel` or `collect`, or replace the whole queue,** without breaking a claim on the type. So every other export that edits a queue also claims that it keeps the history and any freeze, and that it issues, completes, ends and collects nothing. test/header.sh sees that each has those claims.
+- **A new export could call `resume`, `issue_next`, `complete`, `fail`, `cancel` or `collect`, or replace the whole queue,** without breaking a claim on the type. So every other export that edits a queue also claims that it keeps the history and any freeze, and that it issues, completes, ends and collects nothing. test/header.sh sees that each has those claims. Nothing stops one from calling `hurry`.
 
 ## What's only tested
-- The C interface. hosts/c/stress.c runs 200,000 commands from several threads through failures, cancels, swaps and aborts, and checks the rules against its own records. hosts/c/edges.c tries the widest values, long lists of dependencies and the refusals.
+- The C interface. hosts/c/stress.c runs 200,000 commands from several threads through hurries, failures, cancels, swaps and aborts, and checks the rules against its own records. hosts/c/edges.c tries the widest values, long lists of dependencies and the refusals.
 - That the table can be moved with memcpy.
 - That the compiler puts the stamp at the start of the table, so that a table gets a yes from its own build (hosts/c/take_over.c).
-- That a new image carries on as the old one would have. test/swap.sh hands tables between separately built images, with parked commands and uncollected ones.
+- That a new image carries on as the old one would have. test/swap.sh hands tables between separately built images, with parked, urgent and uncollected commands.
 - That the layout number changes when it should. `layout_version` in layout.stet is set by hand, and test/layout.sh fails if the layout has changed without it. That looks at the fields' types, and at the table's bytes and the answers over a fixed series of calls, so it can miss a change of meaning that those calls don't reach.
 - Which reason a refusal gives when several are true, apart from the rule for `full` above.
 - That no call needs more than 2 KB of stack with 256 slots, by the compiler's count.

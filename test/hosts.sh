@@ -16,7 +16,7 @@ build() {
     -o $out/$(basename $1 .c)
 }
 
-for example in 1 2; do
+for example in 1 2 3; do
   awk -v example=$example '/^```/ { inside = $0 == "```c" && ++seen == example; next } inside' \
     README.md > $out/readme.c
   build $out/readme.c
