@@ -535,6 +535,33 @@ export fn Queue.issue_next(edit self) -> Job? {
     not @waits_for(slot, other) and not (@issued.has(other) and @waits_for(other, slot))
   }
 
+  // All that it depends on have finished, and none of them has ended in a way that would drop it.
+  spec job = @jobs[slot]
+  prove every earlier in @history.accepted {
+    if earlier.job.ticket < job.ticket and job.command.must_follow(earlier.job.command) {
+      @history.has_finished(earlier.job.ticket)
+    }
+  }
+
+  prove every ending in @history.ended {
+    if job.command.kind is :flush
+        and ending.job.command.kind is :write
+        and ending.job.ticket < job.ticket {
+      ending.end is :cancelled or ending.came_before(job)
+    }
+  }
+
+  prove every earlier in @history.accepted {
+    every ending in @history.ended {
+      if ending.job.ticket == earlier.job.ticket { ending.job == earlier.job }
+    }
+  }
+
+  // No command that depends on it has been issued.
+  prove every later in @history.issued {
+    not (job.ticket < later.ticket and later.command.must_follow(job.command))
+  }
+
   @issued.add(slot)
   @history.record_issue(@jobs[slot])
   @jobs[slot]
