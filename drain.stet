@@ -531,6 +531,7 @@ export fn Queue.issue_next(edit self) -> Job? {
     if other != slot and @pending.has(other) { @jobs[other].ticket != @jobs[slot].ticket }
   }
 
+  // This one waits for none, and none that the device holds waits for it.
   prove every other: Slot {
     not @waits_for(slot, other) and not (@issued.has(other) and @waits_for(other, slot))
   }
