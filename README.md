@@ -7,7 +7,7 @@ stet release --lib c --freestanding drain.stet -o dist
 cc -O2 -iquote dist hosts/c/demo.c dist/drain_rt.c dist/libdrain.a -o dist/demo
 dist/demo
 ```
-The demo runs five updates: one drains, one stalls and is aborted, one is turned down, one is rolled back, and one stalls and is rescued. The scripts in test/ build and run all the C callers in hosts/c/. To change the table's size, set `capacity` in slots.stet to another multiple of 64, and build again. Its memory grows with the square of that: 1,024 slots take 315 KB. At 4,096 the tests run out of time, so the release needs `--no-tests`.
+The demo runs five updates: one drains, one stalls and is aborted, one is turned down, one is rolled back, and one stalls and is rescued. The scripts in test/ build and run all the C callers in hosts/c/. To change the table's size, set `capacity` in slots.stet to another multiple of 64, and build again. Its memory grows with the square of that: 1,024 slots take 315 KB. From about 2,048 the tests run out of time, so the release needs `--no-tests`.
 
 ## Use
 ```c
@@ -161,38 +161,42 @@ Setting up a table overwrites the number of any earlier one at that address. A t
 - **The check isn't a checksum.** It only reads the first 8 bytes, so it says yes to a table that's damaged or cut short after those, or to an old copy of one.
 
 ## What's proved
-The proofs keep a history of every command that's been accepted, hurried, issued, completed, ended and collected since `new` (history.stet), which isn't in the built library. These hold after any sequence of calls, and bind any code that's added to change the table:
+The proofs are about one build of the library, and a table that `new` set up and that only the library's calls have changed. They cover freezing and resuming. **Carrying the table to another image is only tested.**
+
+These hold after any sequence of calls:
 - No command is lost. Each one that's accepted stays in the table, unchanged, until it completes or is collected. None comes back twice, or in both ways.
 - No command is issued twice, and each is issued just as it was accepted. None completes twice, or without being issued.
-- No command is issued before all that it depends on have completed or ended. None is accepted that names a ticket from the future, or one that's waiting to be collected.
-- A cancelled or dropped command is never issued. No command is dropped without one of the two reasons above, and none that has such a reason is ever issued.
-- A flush is only issued once each earlier write has completed or been cancelled, unless that write had ended before the flush arrived.
+- No command is issued before all that it depends on have completed or ended. None is accepted that names a ticket newer than the last one given out, or a command that's waiting to be collected.
+- A cancelled or dropped command is never issued.
+- A command is only dropped if one that it named ends, or if it's a flush and a write that it's waiting for fails or is dropped.
+- A command is never issued if one that it named has ended, **unless that one was collected before this one arrived.**
+- A flush is only issued once each earlier write has completed or been cancelled, **apart from writes that failed or were dropped before the flush arrived.**
 - The writes to a block that are issued go in the order they arrived, and one at a time, whatever freezes and resumes come between.
 - A freeze lasts until `resume`, and a command that arrives during it isn't issued before then.
 - A command is urgent exactly when its own ticket has been hurried, so urgency never passes to a later command in the same slot. The rules above hold for urgent commands too.
 
 These are proved of each call:
 - A command with a good range, and only real tickets in `after`, none of them waiting to be collected, is accepted whenever there's a free slot, until the tickets run out after about 2^64 / `capacity` commands.
-- `issue_next` returns the oldest urgent command that may start, or if there's none, the oldest of any that may. It returns none only if no command may start.
+- `issue_next` returns the oldest urgent command that may start, or else the oldest of any that may, and none only if no command may. A command may start if it isn't parked or already issued, and has nothing left to wait for.
 - A completion or a failure is accepted exactly when it names a command that's issued and hasn't completed or ended. A cancel or a hurry is accepted exactly when it names one that's waiting or parked.
 - `hurry` makes that command urgent, and changes nothing else. If it's urgent already, nothing changes at all.
-- `fail` and `cancel` end that command, drop all that have a reason to be dropped, and end no other. The cause of each is the ticket that was passed.
+- `fail` and `cancel` end that command, drop all that can no longer go ahead, and end no other. The cause of each is the ticket that was passed.
 - `collect` returns the earliest accepted command that has ended and hasn't been collected, with its end and cause, and frees its slot. It returns none only if there's no such command.
-- A refusal gives a true reason, and changes nothing. `full` never hides a `failed_dependency`.
+- A refusal gives a true reason, and changes nothing. A command that names one that's waiting to be collected is never refused as `full`.
 - The queue says `drained` exactly when it's frozen and nothing is in flight, and it then stays drained until `resume`.
 - There's no deadlock: after `issue_next`, if anything is in flight then the device has a command to finish.
 - Past the deadline, `next_stuck` names every command in flight and no others.
-- `can_take_over` says yes exactly when the bytes begin with this build's stamp, which holds its layout number. So it says no to cleared or erased memory, and to another number.
+- `can_take_over` says yes exactly when the first 8 bytes are this build's *stamp*, which is its layout number and a fixed mark. So it says no to cleared or erased memory, and to another number. A yes says nothing about the rest of the table.
 - No call panics or loops forever. The compiler also checks that none allocates or frees.
 
-It's also proved that a table always has its own build's stamp, that a layout number is never 0, and that no two capacities or layout versions share one.
+It's also proved that a table always has its own build's stamp, and that the formula for layout numbers never gives 0, or the same number for two capacities or layout versions. That a build puts its own capacity and version into the formula is only tested.
 
-drain.h lists the claims above each type and function. test/header.sh fails if it lists any as not proved.
+drain.h lists the claims above each type and function, and test/header.sh fails if it lists any as not proved. Many of them speak of a history of all that has happened since `new` (history.stet), which isn't in the built library.
 
 ## Where the proofs stop
 - **They're about the Stet source.** The compiler and the generated C are trusted.
 - **The firmware has to do its part,** as listed under Use. The library can't tell whether it gives the device each command that `issue_next` returns, or only completes or fails what the device has really let go of, or ever collects. Calling `new` again forgets every command and gives out the same tickets again, so reset the device first.
-- **A new export could call `resume`, `issue_next`, `complete`, `fail`, `cancel` or `collect`, or replace the whole queue,** without breaking a claim on the type. So every other export that edits a queue also claims that it keeps the history and any freeze, and that it issues, completes, ends and collects nothing. test/header.sh sees that each has those claims. Nothing stops one from calling `hurry`.
+- **A call that's added to the library could use the others without telling the firmware.** The first list above binds new code too, but wouldn't notice it replacing the whole queue, or calling `resume`, `issue_next`, `complete`, `fail`, `cancel` or `collect`. So each new call that edits a queue has to claim that it does none of those, and test/header.sh checks that it has those claims. Nothing stops one from submitting or hurrying a command, or from freezing the queue.
 
 ## What's only tested
 - The C interface. hosts/c/stress.c runs 200,000 commands from several threads through hurries, failures, cancels, swaps and aborts, and checks the rules against its own records. hosts/c/edges.c tries the widest values, long lists of dependencies and the refusals.
