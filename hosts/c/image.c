@@ -9,12 +9,10 @@
 #include <unistd.h>
 
 #include "drain.h"
+#include "parked_writes.h"
 
 enum { MEMORY_SIZE = 1 << 16 };
 _Static_assert(sizeof(drain_Queue) <= MEMORY_SIZE, "the table has to fit");
-
-static const uint64_t first_blocks[] = {[1] = 0, [2] = 4, [3] = 100, [4] = 0};
-static const drain_U64Slice no_dependencies = {0};
 
 static void *map_memory(const char *path, int protection) {
   int file = open(path, O_RDWR | O_CREAT, 0600);
@@ -22,33 +20,6 @@ static void *map_memory(const char *path, int protection) {
   void *memory = mmap(NULL, MEMORY_SIZE, protection, MAP_SHARED, file, 0);
   assert(memory != MAP_FAILED);
   return memory;
-}
-
-static uint64_t accepted(drain_U64OrRefusal result) {
-  assert(result.kind == drain_U64OrRefusal_ok);
-  return result.ok;
-}
-
-// Sets up a table, clearing nothing beyond it, then freezes it and parks three writes.
-static void park(drain_Queue *queue) {
-  drain_Queue_new(queue);
-  assert(drain_Queue_freeze(queue, 500).kind == drain_NothingOrRefusal_ok);
-  for (int tag = 1; tag <= 3; tag++) {
-    accepted(drain_Queue_submit_write(queue, tag, first_blocks[tag], 8, no_dependencies));
-  }
-}
-
-static uint64_t issue(drain_Queue *queue, uint64_t tag) {
-  drain_JobOrNone next = drain_Queue_issue_next(queue);
-  drain_Command command = next.value.command;
-  assert(next.is_some && command.kind == drain_Kind_write && command.tag == tag);
-  assert(command.first_block == first_blocks[tag] && command.block_count == 8);
-  return next.value.ticket;
-}
-
-static void complete(drain_Queue *queue, uint64_t ticket) {
-  assert(!drain_Queue_issue_next(queue).is_some);
-  assert(drain_Queue_complete(queue, ticket).kind == drain_CommandOrRefusal_ok);
 }
 
 // Moves a drained table to another address.
@@ -63,13 +34,7 @@ static void take_over(drain_Queue *queue, const drain_Queue *handed_over) {
 static void resume(const drain_Queue *handed_over) {
   static drain_Queue queue;
   take_over(&queue, handed_over);
-  assert(drain_Queue_resume(&queue).kind == drain_NothingOrRefusal_ok);
-
-  uint64_t first = issue(&queue, 1), third = issue(&queue, 3);
-  complete(&queue, third);
-  complete(&queue, first);
-  complete(&queue, issue(&queue, 2));
-  assert(!drain_Queue_issue_next(&queue).is_some);
+  go_on(&queue);
 }
 
 // Sets up a table whose drain stalls, then cancels two commands and fails the hung write.
