@@ -8,11 +8,14 @@
 #include <unistd.h>
 
 #include "drain.h"
+#include "parked_writes.h"
 
 _Static_assert(drain_layout_number != 0, "the number is a constant, and isn't 0");
 
 static drain_Queue queue;
-static const drain_U64Slice no_dependencies = {0};
+
+// The memory that lasts across a swap, with room on both sides of a table.
+static struct { uint8_t before[64]; drain_Queue table; uint8_t after[64]; } kept, kept_copy;
 
 // Asks about a copy that's read-only, and ends where the mapping does. So the check would crash if
 // it wrote anything, or read too far.
@@ -26,6 +29,27 @@ static bool ask(const void *memory, size_t size) {
   bool answer = drain_can_take_over((drain_Bytes){copy, size});
   assert(munmap(start, room + page) == 0);
   return answer;
+}
+
+static bool ask_in_place(const void *memory, size_t size) {
+  return drain_can_take_over((drain_Bytes){memory, size});
+}
+
+static void expect_a_yes_only_at_the_table(void) {
+  memcpy(&kept_copy, &kept, sizeof kept);
+  uint8_t *start = (uint8_t *)&kept + sizeof kept.before;
+  for (int offset = -63; offset <= 63; offset++) {
+    assert(ask_in_place(start + offset, sizeof kept.table) == (offset == 0));
+  }
+
+  assert(memcmp(&kept_copy, &kept, sizeof kept) == 0);
+}
+
+static void expect_a_yes_only_at_its_own_address(const drain_Queue *table) {
+  assert(ask(table, sizeof *table));
+  memset(&kept, 0, sizeof kept);
+  memcpy(&kept.table, table, sizeof *table);
+  expect_a_yes_only_at_the_table();
 }
 
 static void submit_write(uint64_t tag) {
@@ -51,15 +75,15 @@ static void memory_with_no_table_gets_a_no(void) {
 
 static void a_table_gets_a_yes_in_every_state(void) {
   drain_Queue_new(&queue);
-  assert(ask(&queue, sizeof queue));
+  expect_a_yes_only_at_its_own_address(&queue);
 
   for (int tag = 0; tag < drain_capacity; tag++) submit_write(tag);
   assert(drain_Queue_submit_flush(&queue, 0, no_dependencies).failed == drain_Refusal_full);
-  assert(ask(&queue, sizeof queue));
+  expect_a_yes_only_at_its_own_address(&queue);
 
   assert(drain_Queue_freeze(&queue, 500).kind == drain_NothingOrRefusal_ok);
   assert(drain_Queue_status(&queue, 501) == drain_Status_stalled);
-  assert(ask(&queue, sizeof queue));
+  expect_a_yes_only_at_its_own_address(&queue);
 
   assert(drain_Queue_resume(&queue).kind == drain_NothingOrRefusal_ok);
   for (int done = 0; done < 100000; done++) {
@@ -69,10 +93,30 @@ static void a_table_gets_a_yes_in_every_state(void) {
     submit_write(drain_capacity + done);
   }
 
-  assert(ask(&queue, sizeof queue));
+  expect_a_yes_only_at_its_own_address(&queue);
+}
+
+static void a_nearby_address_gets_a_no(void) {
+  memset(&kept, 0, sizeof kept);
+  park(&kept.table);
+  expect_a_yes_only_at_the_table();
+  go_on(&kept.table);
+}
+
+// The start of the earlier table's stamp is still there, and runs on into the later one's.
+static void an_earlier_tables_address_gets_a_no(void) {
+  for (int gap = 8; gap <= 56; gap += 8) {
+    memset(&kept, 0, sizeof kept);
+    drain_Queue_new((drain_Queue *)(kept.before + sizeof kept.before - gap));
+    park(&kept.table);
+    expect_a_yes_only_at_the_table();
+    go_on(&kept.table);
+  }
 }
 
 int main(void) {
   memory_with_no_table_gets_a_no();
   a_table_gets_a_yes_in_every_state();
+  a_nearby_address_gets_a_no();
+  an_earlier_tables_address_gets_a_no();
 }
