@@ -263,6 +263,8 @@ pub type Queue {
   claim every slot: Slot {
     @jobs[slot].ticket == 0 or @history.has_accepted(@jobs[slot])
   }
+  // Whatever the hosts send, the word after the stamp is one that `begins_a_table` allows.
+  claim @jobs[0].ticket % capacity == 0
   // Each command is valid, is in the slot that its ticket says, and only names earlier ones.
   claim every slot: Slot {
     if @pending.has(slot) {

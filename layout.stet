@@ -60,3 +60,20 @@ export fn can_take_over(table: [u8]) -> Bool {
 
   table.le64(0) == stamp_word
 }
+
+// Whether this is how a table's bytes begin, in any state: the stamp, and then slot 0's ticket.
+// hosts/c/take_over.c tests that the compiler lays them out so.
+spec fn begins_a_table(memory: [u8]) -> Bool {
+  memory.size >= 72
+    and (every word in 0..8 { memory.load_le64(8 * word) == stamp_word })
+    and memory.load_le64(64) % capacity == 0
+}
+
+// An address that's 1 to 63 bytes off a table's start gets a no, with any size, and whatever the
+// rest of the table and the memory around it hold.
+pub proof fn near_misses_get_a_no(memory: [u8], start: Int, address: Int, size: Int) {
+  require 0 <= start <= memory.size, begins_a_table(memory[start..])
+  require 0 <= address, 0 <= size, address + size <= memory.size
+
+  claim if 1 <= (address - start).abs() <= 63 { not can_take_over(memory[address..address + size]) }
+}
