@@ -18,6 +18,8 @@
 12. Until a command that has ended is collected, no new command that names it is accepted.
 13. A command is *urgent* only if it was hurried itself. Urgency never passes to a later command that takes the same slot.
 14. Of the commands that may start, the urgent ones are issued first, and each group in order of acceptance. So where nothing is hurried, the oldest goes first. Urgency is no exception to any rule above.
+15. A whole table that a build with the same layout number set up gets a yes from `can_take_over` at its own address, whatever state it's in.
+16. An address that's 1 to 63 bytes off a table's start gets a no, whatever an earlier image left around the table.
 
 ## Other rules
 - A read isn't ordered with writes unless one names the other. So it may pass an earlier write to the same blocks and see the old data, and a write may pass an earlier read.
@@ -36,4 +38,3 @@
 - Aborting an update cancels nothing. A stuck command keeps its slot and holds back its dependents until the firmware completes, fails or cancels it.
 - A command that `resume` has released is in flight for the next freeze, even if it hasn't been issued.
 - A build's layout number is never 0. It changes with `capacity`, and with the table's bytes or their meaning, and with nothing else.
-- `can_take_over` says yes to a table that a build with the same number set up, whatever state it's in. What an earlier image left in the same memory doesn't count, and a table from before there were layout numbers gets a no.

@@ -92,7 +92,7 @@ pub data Ended { job: Job, end: End, cause: Ticket }
 
 // The table. It holds no pointers, so it can be static, and can be moved with memcpy.
 pub type Queue {
-  // This has to come first, since `can_take_over` looks for it there.
+  // This has to come first, and `jobs` next, since `can_take_over` looks for them there.
   stamp: Stamp = Stamp(),
   // Each slot's latest command, whose ticket is 0 if it has never had one.
   jobs: [Job; capacity],

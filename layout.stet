@@ -30,23 +30,27 @@ fn number_for(version: Version, slot_count: Capacity) -> u32 {
 // because a table from before there were stamps begins with slot 0's ticket, which is even.
 const stamp_word = u64(layout_number) * 0x1_0000_0000 + 0xd7a1_5eb3
 
+const stamp_word_count = 8
+const stamp_size = 8 * stamp_word_count
+
 // What a table begins with. It has to be at the very start in every build, so that setting up a
 // table always overwrites an earlier image's stamp. One word would say enough, but the compiler
 // moves fields whose size is a multiple of 64 bytes ahead of the rest.
-pub type Stamp { words: [u64; 8] }
+pub type Stamp { words: [u64; stamp_word_count] }
   // No code can give a table another build's stamp, or spoil its own.
   claim every word in @words { word == stamp_word }
 
-pub inline fn Stamp.new() -> Stamp { Stamp { words: [stamp_word; 8] } }
+pub inline fn Stamp.new() -> Stamp { Stamp { words: [stamp_word; stamp_word_count] } }
 
-// Says whether a build with this one's layout number set up the table. The new image asks after the
-// swap, before any other call. The memory may hold anything, which is why it's passed as bytes.
-// Only the first 8 are read, so this doesn't notice a table that's damaged or cut short.
+// Says whether a table that a build with this one's layout number set up begins here. The new image
+// asks after the swap, before any other call. The memory may hold anything, which is why it's
+// passed as bytes. Only the first 72 are read, so this doesn't notice a table that's damaged or cut
+// short.
 export fn can_take_over(table: [u8]) -> Bool {
   claim never allocates
   claim never frees
 
-  claim result == (table.size >= 8 and table.load_le64(0) == stamp_word)
+  claim result == begins_a_table(table)
 
   // Memory that's been cleared or erased never passes for a table.
   claim if result {
@@ -58,7 +62,13 @@ export fn can_take_over(table: [u8]) -> Bool {
     table.load_le64(0) % 64 != 0 and table.load_le32(4) == layout_number
   }
 
-  table.le64(0) == stamp_word
+  // An address inside the stamp finds too few of its words.
+  for word in 0..stamp_word_count {
+    if table.le64(8 * word) != stamp_word { return false }
+  }
+
+  // One in what's left of an earlier table's stamp finds too many, where slot 0's ticket should be.
+  table.le64(stamp_size) is some(ticket) and ticket % capacity == 0
 }
 
 // Whether this is how a table's bytes begin, in any state: the stamp, and then slot 0's ticket.

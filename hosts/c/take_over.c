@@ -1,5 +1,6 @@
 // Asks drain_can_take_over about this build's own tables, and about memory that holds no table.
-// No proof covers where the compiler puts the stamp, so this is what shows that it comes first.
+// No proof covers where the compiler puts the stamp and slot 0's ticket, so this is what shows that
+// they come first.
 #undef NDEBUG
 #include <assert.h>
 #include <stdlib.h>
