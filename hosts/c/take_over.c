@@ -115,9 +115,19 @@ static void an_earlier_tables_address_gets_a_no(void) {
   }
 }
 
+static void a_copy_that_is_cut_short_gets_a_no(void) {
+  size_t carried_size = sizeof queue > 16384 ? 16384 : sizeof queue / 2;
+  park(&queue);
+  memset(&kept, 0, sizeof kept);
+  memcpy(&kept.table, &queue, carried_size);
+  assert(!ask_in_place(&kept.table, carried_size));
+  go_on(&queue);
+}
+
 int main(void) {
   memory_with_no_table_gets_a_no();
   a_table_gets_a_yes_in_every_state();
   a_nearby_address_gets_a_no();
   an_earlier_tables_address_gets_a_no();
+  a_copy_that_is_cut_short_gets_a_no();
 }
