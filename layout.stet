@@ -42,6 +42,14 @@ pub type Stamp { words: [u64; stamp_word_count] }
 
 pub inline fn Stamp.new() -> Stamp { Stamp { words: [stamp_word; stamp_word_count] } }
 
+// A Queue's size in bytes, which is C's `sizeof(drain_Queue)`. Stet can't ask for a type's size, so
+// this adds up the fields, and hosts/c/take_over.c tests the sum.
+const table_size = stamp_size + capacity * slot_size + set_count * (capacity / 8) + tail_size
+
+const slot_size = 40 + 1 + 8 + 1    // One item each of `jobs`, `ends`, `causes` and `named`.
+const set_count = 2 * capacity + 7  // Two sets of blockers for each slot, and seven other SlotSets.
+const tail_size = 16 + 8 + 8        // `deadline`, `accepted_count`, and `history` with its padding.
+
 // Says whether a table that a build with this one's layout number set up begins here. The new image
 // asks after the swap, before any other call. The memory may hold anything, which is why it's
 // passed as bytes. Only the first 72 are read, so this doesn't notice a table that's damaged or cut
@@ -51,6 +59,9 @@ export fn can_take_over(table: [u8]) -> Bool {
   claim never frees
 
   claim result == begins_a_table(table)
+
+  // The new image never goes on to use bytes that weren't handed over.
+  claim if result { table.size >= table_size }
 
   // Memory that's been cleared or erased never passes for a table.
   claim if result {

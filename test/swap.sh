@@ -46,6 +46,12 @@ done
 for name in smaller old larger; do $name/image number; done | sort -u > numbers.txt
 expect 3 grep -c -v -x 0 numbers.txt
 
+# Each knows how large its own table is.
+for name in smaller larger; do
+  build $name take_over
+  $name/take_over
+done
+
 # The other capacities say no, and the old image then finds its table as it left it.
 old/image park memory
 cp memory before

@@ -124,10 +124,28 @@ static void a_copy_that_is_cut_short_gets_a_no(void) {
   go_on(&queue);
 }
 
+// Stet can't ask for a type's size, so this is what shows that `table_size` is the real one.
+static void only_a_whole_tables_size_gets_a_yes(void) {
+  static uint8_t set_aside[(sizeof queue / 32768 + 1) * 32768];
+  park(&queue);
+  memcpy(set_aside, &queue, sizeof queue);
+  for (size_t size = 0; size <= sizeof set_aside; size++) {
+    assert(ask_in_place(set_aside, size) == (size >= sizeof queue));
+  }
+
+  // Nothing past the size is read. Each of these makes a copy, so a larger table skips some.
+  for (size_t size = 0; size < sizeof queue; size += size < 32768 ? 1 : 1009) {
+    assert(!ask(&queue, size));
+  }
+
+  assert(!ask(&queue, sizeof queue - 1));
+}
+
 int main(void) {
   memory_with_no_table_gets_a_no();
   a_table_gets_a_yes_in_every_state();
   a_nearby_address_gets_a_no();
   an_earlier_tables_address_gets_a_no();
+  only_a_whole_tables_size_gets_a_yes();
   a_copy_that_is_cut_short_gets_a_no();
 }
