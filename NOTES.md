@@ -18,8 +18,8 @@
 12. Until a command that has ended is collected, no new command that names it is accepted.
 13. A command is *urgent* only if it was hurried itself. Urgency never passes to a later command that takes the same slot.
 14. Of the commands that may start, the urgent ones are issued first, and each group in order of acceptance. So where nothing is hurried, the oldest goes first. Urgency is no exception to any rule above.
-15. A whole table that a build with the same layout number set up gets a yes from `can_take_over` at its own address, whatever state it's in.
-16. An address that's 1 to 63 bytes off a table's start gets a no, whatever an earlier image left around the table.
+15. A whole table that a build with the same layout number set up gets a yes from `can_take_over` at its own address, whatever state it's in, if the size that's given is the table's or more.
+16. An address that's 1 to 63 bytes off a table's start gets a no, whatever an earlier image left around the table. So does any size that's less than a whole table.
 
 ## Other rules
 - A read isn't ordered with writes unless one names the other. So it may pass an earlier write to the same blocks and see the old data, and a write may pass an earlier read.

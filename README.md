@@ -153,12 +153,12 @@ The new image may have another build of this library. Each build has a layout nu
 
 1. **Before it freezes,** the running image compares the number in the update's header with its own, and turns the update down if they differ.
 2. **Carry the table across the swap:** all `sizeof(drain_Queue)` bytes of it, as the old image counts them, along with their address and that size. The number is in the table, so nothing else has to travel. Keep it in memory that the new image's startup code doesn't clear or load over. It may be moved with memcpy, to any address that suits a `drain_Queue`.
-3. **Before any other call,** even `new`, the new image passes that address and size to `drain_can_take_over`. That says whether a build with the same number set the table up, and says no to an address that's 1 to 63 bytes off its start. It changes nothing, and is safe whatever the memory holds.
+3. **Before any other call,** even `new`, the new image passes that address and size to `drain_can_take_over`. That says whether a build with the same number set the table up, and says no to an address that's 1 to 63 bytes off its start, or a size that's less than a whole table. A larger size is fine, such as that of the memory that's set aside for the table. It changes nothing, and is safe whatever the memory holds.
 4. **After a yes,** the new image uses the table, and calls `resume`. **After a no,** it leaves the memory alone, and the firmware goes back to the old image. That finds its table as it left it, and calls `resume`, and not `new`.
 
 Setting up a table overwrites the number of any earlier one at that address. A table from before there were layout numbers gets a no. There are two limits:
 - **Nothing converts a table** from one layout to another. To change the layout, stop the hosts, let every command finish, and have the new image start with `new`.
-- **The check isn't a checksum.** It only reads the first 72 bytes, so it says yes to a table that's damaged or cut short after those, or to an old copy of one.
+- **The check isn't a checksum.** It only reads the first 72 bytes, so it may say yes to an old copy of a table, or to one that's damaged or partly copied but is handed over at its full size.
 
 ## What's proved
 The proofs are about one build of the library, and a table that `new` set up and that only the library's calls have changed. They cover freezing and resuming. **Carrying the table to another image is only tested.**
@@ -186,7 +186,7 @@ These are proved of each call:
 - The queue says `drained` exactly when it's frozen and nothing is in flight, and it then stays drained until `resume`.
 - There's no deadlock: after `issue_next`, if anything is in flight then the device has a command to finish.
 - Past the deadline, `next_stuck` names every command in flight and no others.
-- `can_take_over` says yes exactly when the memory begins with this build's *stamp*, which is its layout number and a fixed mark, eight times over, and then with a word that could be slot 0's ticket. So it says no to cleared or erased memory, and to another number. A yes says nothing about the rest of the table.
+- `can_take_over` says yes exactly when the size is at least `table_size` (layout.stet), and the memory begins with this build's *stamp*, which is its layout number and a fixed mark, eight times over, and then with a word that could be slot 0's ticket. So it says no to cleared or erased memory, and to another number. A yes says nothing about the rest of the table.
 - It says no to every address that's 1 to 63 bytes before or after such a beginning, whatever else the memory holds.
 - No call panics or loops forever. The compiler also checks that none allocates or frees.
 
@@ -203,6 +203,7 @@ drain.h lists the claims above each type and function, and test/header.sh fails 
 - The C interface. hosts/c/stress.c runs 200,000 commands from several threads through hurries, failures, cancels, swaps and aborts, and checks the rules against its own records. hosts/c/edges.c tries the widest values, long lists of dependencies and the refusals.
 - That the table can be moved with memcpy.
 - That the compiler puts the stamp and slot 0's ticket at the start of the table, so that a table gets a yes from its own build, and an address near it gets a no (hosts/c/take_over.c).
+- That `table_size` is `sizeof(drain_Queue)`, so that a size gets a no just when it's less than a whole table. Stet can't ask for a type's size, so it's added up by hand, and hosts/c/take_over.c tries every size.
 - That a new image carries on as the old one would have. test/swap.sh hands tables between separately built images, with parked, urgent and uncollected commands.
 - That the layout number changes when it should. `layout_version` in layout.stet is set by hand, and test/layout.sh fails if the layout has changed without it. That looks at the fields' types, and at the table's bytes and the answers over a fixed series of calls, so it can miss a change of meaning that those calls don't reach.
 - Which reason a refusal gives when several are true, apart from the rule for `full` above.

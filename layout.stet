@@ -50,15 +50,15 @@ const slot_size = 40 + 1 + 8 + 1    // One item each of `jobs`, `ends`, `causes`
 const set_count = 2 * capacity + 7  // Two sets of blockers for each slot, and seven other SlotSets.
 const tail_size = 16 + 8 + 8        // `deadline`, `accepted_count`, and `history` with its padding.
 
-// Says whether a table that a build with this one's layout number set up begins here. The new image
-// asks after the swap, before any other call. The memory may hold anything, which is why it's
-// passed as bytes. Only the first 72 are read, so this doesn't notice a table that's damaged or cut
-// short.
+// Says whether a table that a build with this one's layout number set up begins here, and fits in
+// this size. The new image asks after the swap, before any other call. The memory may hold
+// anything, which is why it's passed as bytes. Only the first 72 are read, so this may not notice a
+// table that's damaged, partly copied or old.
 export fn can_take_over(table: [u8]) -> Bool {
   claim never allocates
   claim never frees
 
-  claim result == begins_a_table(table)
+  claim result == (table.size >= table_size and begins_a_table(table))
 
   // The new image never goes on to use bytes that weren't handed over.
   claim if result { table.size >= table_size }
@@ -73,13 +73,15 @@ export fn can_take_over(table: [u8]) -> Bool {
     table.load_le64(0) % 64 != 0 and table.load_le32(4) == layout_number
   }
 
+  if table.size < table_size { return false }
+
   // An address inside the stamp finds too few of its words.
   for word in 0..stamp_word_count {
-    if table.le64(8 * word) != stamp_word { return false }
+    if table.load_le64(8 * word) != stamp_word { return false }
   }
 
   // One in what's left of an earlier table's stamp finds too many, where slot 0's ticket should be.
-  table.le64(stamp_size) is some(ticket) and ticket % capacity == 0
+  table.load_le64(stamp_size) % capacity == 0
 }
 
 // Whether this is how a table's bytes begin, in any state: the stamp, and then slot 0's ticket.

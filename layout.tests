@@ -4,11 +4,12 @@ expect number_for(1, 320) == 1_000_320
 expect number_for(2, 256) == 2_000_256
 expect layout_number % version_step == capacity
 
-// The bytes of a table whose stamp is made of `word`, and whose slot 0 has this ticket.
+// The bytes of a whole table whose stamp is made of `word`, and whose slot 0 has this ticket.
 fn table_with(word: u64 = stamp_word, ticket: u64 = 0) -> List<u8> {
   var table = List<u8>()
   for _ in 0..stamp_word_count { table.put_le64(word) }
   table.put_le64(ticket)
+  table.grow_to(table_size, 0)
   table
 }
 
@@ -18,8 +19,9 @@ test "only the stamp at the start counts" (count: u32, rest: List<u8>) {
   expect not can_take_over(concat([[u8(0); 8], table, rest]))
 }
 
-test "a stamp that's cut short gets a no" {
-  expect not can_take_over(table_with()[..each(0..=stamp_size)])
+test "a table that's cut short gets a no" {
+  table = table_with()
+  for size in 0..table_size { expect not can_take_over(table[..size]) }
 }
 
 test "a stamp that's wrong in any bit gets a no" {
