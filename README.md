@@ -14,36 +14,43 @@ The demo runs five updates: one drains, one stalls and is aborted, one is turned
 #include <assert.h>
 #include "drain.h"
 
-static drain_Queue queue;
+// The memory that's set aside for the table, which lasts across a swap.
+static union { drain_Queue queue; uint8_t bytes[32768]; } kept;
 
 // Each image's header has its own build's number. This stands for the update's header.
 static const struct { uint32_t layout_number; } update = {drain_layout_number};
 
+// After the swap, the new image asks this first. On a no, it goes back to the old image.
+static bool may_take_over(size_t carried_size) {
+  return drain_can_take_over((drain_Bytes){kept.bytes, carried_size});
+}
+
 int main(void) {
+  drain_Queue *queue = &kept.queue;
   drain_U64Slice no_dependencies = {0};
-  drain_Queue_new(&queue);
+  drain_Queue_new(queue);
 
   // A host's command 7 writes 8 blocks, from block 100.
-  drain_U64OrRefusal write = drain_Queue_submit_write(&queue, 7, 100, 8, no_dependencies);
+  drain_U64OrRefusal write = drain_Queue_submit_write(queue, 7, 100, 8, no_dependencies);
   if (write.kind != drain_U64OrRefusal_ok) return 1;
 
   // The running image turns the update down, before it freezes, unless the numbers are equal.
   if (update.layout_number != drain_layout_number) return 1;
 
-  drain_Queue_freeze(&queue, 500);  // The deadline is on the firmware's own clock.
-  drain_U64OrRefusal parked = drain_Queue_submit_read(&queue, 8, 0, 1, no_dependencies);
+  drain_Queue_freeze(queue, 500);  // The deadline is on the firmware's own clock.
+  drain_U64OrRefusal parked = drain_Queue_submit_read(queue, 8, 0, 1, no_dependencies);
   if (parked.kind != drain_U64OrRefusal_ok) return 1;
 
-  drain_JobOrNone job = drain_Queue_issue_next(&queue);  // This is the write, for the device.
-  drain_Queue_complete(&queue, job.value.ticket);        // The device has finished it.
-  assert(drain_Queue_status(&queue, 20) == drain_Status_drained);
+  drain_JobOrNone job = drain_Queue_issue_next(queue);  // This is the write, for the device.
+  drain_Queue_complete(queue, job.value.ticket);        // The device has finished it.
+  assert(drain_Queue_status(queue, 20) == drain_Status_drained);
 
-  // After the swap, the new image asks this first. On a no, it goes back to the old image.
-  drain_Bytes handed_over = {(const uint8_t *)&queue, sizeof queue};
-  if (!drain_can_take_over(handed_over)) return 1;
+  // The old image leaves the table's size for the new one, and the swap happens here.
+  size_t carried_size = sizeof *queue;
+  if (!may_take_over(carried_size)) return 1;
 
-  drain_Queue_resume(&queue);
-  job = drain_Queue_issue_next(&queue);
+  drain_Queue_resume(queue);
+  job = drain_Queue_issue_next(queue);
   assert(job.is_some && job.value.command.tag == 8);
 }
 ```

@@ -18,9 +18,9 @@ build() {
 
 for example in 1 2 3; do
   awk -v example=$example '/^```/ { inside = $0 == "```c" && ++seen == example; next } inside' \
-    README.md > $out/readme.c
-  build $out/readme.c
-  $out/readme
+    README.md > $out/readme_$example.c
+  build $out/readme_$example.c
+  $out/readme_$example
 done
 
 build hosts/c/demo.c
@@ -32,6 +32,9 @@ $out/edges
 
 build hosts/c/take_over.c
 $out/take_over
+
+build hosts/c/carried_size.c
+$out/carried_size
 
 build hosts/c/stress.c
 $out/stress
