@@ -12,7 +12,7 @@
 6. Only the device can stall a drain, and past the deadline the queue names every command that's stuck.
 7. No call allocates, frees, crashes or hangs.
 8. If `can_take_over` says yes to a table that another image handed over, the new image carries on exactly as the old one would have, with no command lost, changed or reordered.
-9. `can_take_over` changes nothing, and never allocates, crashes or hangs, whatever the memory holds.
+9. `can_take_over` changes nothing, and never allocates or hangs. Firmware that takes README.md's steps never crashes in it, whatever the table's memory or the carried size holds.
 10. A command is dropped when one that it named ends, and a flush also when a write that it's waiting for fails or is dropped. The call that fails or cancels a command drops all of those, through a chain of any length, and nothing else.
 11. A cancelled or dropped command is never issued.
 12. Until a command that has ended is collected, no new command that names it is accepted.

@@ -7,7 +7,7 @@ stet release --lib c --freestanding drain.stet -o dist
 cc -O2 -iquote dist hosts/c/demo.c dist/drain_rt.c dist/libdrain.a -o dist/demo
 dist/demo
 ```
-The demo runs five updates: one drains, one stalls and is aborted, one is turned down, one is rolled back, and one stalls and is rescued. The scripts in test/ build and run all the C callers in hosts/c/. To change the table's size, set `capacity` in slots.stet to another multiple of 64, and build again. Its memory grows with the square of that: 1,024 slots take 315 KB. From about 2,048 the tests run out of time, so the release needs `--no-tests`.
+The demo runs six updates: one drains, one stalls and is aborted, one is turned down, two are rolled back, and one stalls and is rescued. The scripts in test/ build and run all the C callers in hosts/c/. To change the table's size, set `capacity` in slots.stet to another multiple of 64, and build again. Its memory grows with the square of that: 1,024 slots take 315 KB. From about 2,048 the tests run out of time, so the release needs `--no-tests`.
 
 ## Use
 ```c
@@ -22,6 +22,7 @@ static const struct { uint32_t layout_number; } update = {drain_layout_number};
 
 // After the swap, the new image asks this first. On a no, it goes back to the old image.
 static bool may_take_over(size_t carried_size) {
+  if (carried_size > sizeof kept) return false;  // It's been erased, and could crash the check.
   return drain_can_take_over((drain_Bytes){kept.bytes, carried_size});
 }
 
@@ -160,8 +161,9 @@ The new image may have another build of this library. Each build has a layout nu
 
 1. **Before it freezes,** the running image compares the number in the update's header with its own, and turns the update down if they differ.
 2. **Carry the table across the swap:** all `sizeof(drain_Queue)` bytes of it, as the old image counts them, along with their address and that size. The number is in the table, so nothing else has to travel. Keep it in memory that the new image's startup code doesn't clear or load over. It may be moved with memcpy, to any address that suits a `drain_Queue`.
-3. **Before any other call,** even `new`, the new image passes that address and size to `drain_can_take_over`. That says whether a build with the same number set the table up, and says no to an address that's 1 to 63 bytes off its start, or a size that's less than a whole table. A larger size is fine, such as that of the memory that's set aside for the table. It changes nothing, and is safe whatever the memory holds.
-4. **After a yes,** the new image uses the table, and calls `resume`. **After a no,** it leaves the memory alone, and the firmware goes back to the old image. That finds its table as it left it, and calls `resume`, and not `new`.
+3. **The new image tests the size itself.** If it's larger than the memory that's set aside for the table, that counts as a no, and it skips the next step. **The check crashes on a size of 2^48 or more,** such as an erased word, and this keeps those from reaching it.
+4. **Before any other call,** even `new`, the new image passes that address and size to `drain_can_take_over`. That says whether a build with the same number set the table up, and says no to an address that's 1 to 63 bytes off its start, or a size that's less than a whole table. A larger size is fine, such as that of the memory that's set aside for the table. It changes nothing, and after step 3 it's safe whatever the table's memory or the size holds. The address does have to be one that can be read.
+5. **After a yes,** the new image uses the table, and calls `resume`. **After a no,** it leaves the memory alone, and the firmware goes back to the old image. That finds its table as it left it, and calls `resume`, and not `new`.
 
 Setting up a table overwrites the number of any earlier one at that address. A table from before there were layout numbers gets a no. There are two limits:
 - **Nothing converts a table** from one layout to another. To change the layout, stop the hosts, let every command finish, and have the new image start with `new`.
@@ -211,10 +213,11 @@ drain.h lists the claims above each type and function, and test/header.sh fails 
 - That the table can be moved with memcpy.
 - That the compiler puts the stamp and slot 0's ticket at the start of the table, so that a table gets a yes from its own build, and an address near it gets a no (hosts/c/take_over.c).
 - That `table_size` is `sizeof(drain_Queue)`, so that a size gets a no just when it's less than a whole table. Stet can't ask for a type's size, so it's added up by hand, and hosts/c/take_over.c tries every size.
+- That the steps under Swapping images never crash, whatever size was carried. hosts/c/carried_size.c calls the first example's code with sizes of every width.
 - That a new image carries on as the old one would have. test/swap.sh hands tables between separately built images, with parked, urgent and uncollected commands.
 - That the layout number changes when it should. `layout_version` in layout.stet is set by hand, and test/layout.sh fails if the layout has changed without it. That looks at the fields' types, and at the table's bytes and the answers over a fixed series of calls, so it can miss a change of meaning that those calls don't reach.
 - Which reason a refusal gives when several are true, apart from the rule for `full` above.
 - That no call needs more than 2 KB of stack with 256 slots, by the compiler's count.
 - That other table sizes build. A release proves the claims for its own size. test/capacity.sh tries 192, and slow/capacities.sh every size up to 1,024.
 
-A call's time is measured, but no test or proof limits it. No rule is left to a check at run time. The generated C does stop the program if `after` points into the queue itself.
+A call's time is measured, but no test or proof limits it. No rule is left to a check at run time. The generated code does stop the program if `after` points into the queue itself, or if the size of `after` or of the memory that's given to `can_take_over` is 2^48 or more.

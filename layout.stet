@@ -54,6 +54,9 @@ const tail_size = 16 + 8 + 8        // `deadline`, `accepted_count`, and `histor
 // this size. The new image asks after the swap, before any other call. The memory may hold
 // anything, which is why it's passed as bytes. Only the first 72 are read, so this may not notice a
 // table that's damaged, partly copied or old.
+//
+// A size of 2^48 or more stops the program before this runs. So if the size was carried across the
+// swap, first count one that's larger than the memory that's set aside for the table as a no.
 export fn can_take_over(table: [u8]) -> Bool {
   claim never allocates
   claim never frees

@@ -1,6 +1,7 @@
-// Five firmware updates on a pretend controller. The first drains and swaps, the second stalls and
+// Six firmware updates on a pretend controller. The first drains and swaps, the second stalls and
 // is aborted, the third is turned down for its layout number, and the fourth is rolled back. The
-// fifth stalls, and is rescued by failing its hung write.
+// fifth stalls, and is rescued by failing its hung write. The sixth is rolled back too, since the
+// table's size is erased on the way.
 // Real firmware makes these calls from its interrupt handlers, one at a time.
 #include <inttypes.h>
 #include <stdio.h>
@@ -9,6 +10,7 @@
 #include "drain.h"
 
 static drain_Queue queue;
+static size_t carried_size;  // The old image leaves the table's size here for the new one.
 static uint64_t now;
 
 static const drain_U64Slice no_dependencies = {0};
@@ -17,12 +19,13 @@ static const drain_U64Slice no_dependencies = {0};
 typedef struct {
   uint32_t layout_number;  // This is in the image's header.
   const void *table;       // This is where it looks for the table after the swap.
+  size_t room;             // This is how much memory is set aside there.
 } Image;
 
 static const drain_Queue other_memory;
-static const Image good_image = {drain_layout_number, &queue};
-static const Image other_layout = {drain_layout_number + 64, &queue};
-static const Image wrong_address = {drain_layout_number, &other_memory};
+static const Image good_image = {drain_layout_number, &queue, sizeof queue};
+static const Image other_layout = {drain_layout_number + 64, &queue, sizeof queue};
+static const Image wrong_address = {drain_layout_number, &other_memory, sizeof other_memory};
 
 static const Image *update;
 static bool may_reset_device;  // This is the operator's choice, for when a drain stalls.
@@ -98,6 +101,7 @@ static void begin_update(const Image *image, uint64_t time_allowed) {
   }
 
   update = image;
+  carried_size = sizeof queue;
   if (drain_Queue_freeze(&queue, now + time_allowed).kind != drain_NothingOrRefusal_ok) abort();
   puts("freeze");
 }
@@ -108,9 +112,11 @@ static void end_update(const char *how) {
   feed_device();
 }
 
-// The new image makes the second check, before any other call.
+// The new image makes the second check, before any other call. It tests the size first, since one
+// that's been erased could crash that check.
 static void swap_image(void) {
-  if (drain_can_take_over((drain_Bytes){update->table, sizeof queue})) {
+  if (carried_size <= update->room
+      && drain_can_take_over((drain_Bytes){update->table, carried_size})) {
     end_update("the new image can take over: resume");
   } else {
     end_update("the new image can't take over: go back to the old one and resume");
@@ -210,4 +216,10 @@ int main(void) {
   timer_fires(101);
   timer_fires(10);
   device_finishes(write11);
+
+  begin_update(&good_image, 100);
+  uint64_t write13 = host_writes(13, 0, 8);
+  carried_size = SIZE_MAX;  // This is how erased flash reads.
+  timer_fires(10);
+  device_finishes(write13);
 }

@@ -44,3 +44,8 @@ drained: swap the image
 the new image can take over: resume
   issue write 11
   complete write 11
+freeze
+drained: swap the image
+the new image can't take over: go back to the old one and resume
+  issue write 13
+  complete write 13
