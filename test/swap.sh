@@ -42,6 +42,15 @@ for name in same updated; do
   $name/image release urgent_$name
 done
 
+# Builds with this number are already in use, and this is the checksum of the table that they park.
+# This build parks the same bytes and takes them over, so each can take over from the other.
+# A new layout version needs a new number and checksum here.
+expect 3000256 old/image number
+old/image park released
+expect "4027233815 65536" cksum < released
+expect yes old/image ask released
+old/image resume released
+
 # Each capacity has its own number, which isn't 0.
 for name in smaller old larger; do $name/image number; done | sort -u > numbers.txt
 expect 3 grep -c -v -x 0 numbers.txt
