@@ -1,7 +1,7 @@
 # Notes
 
 ## Open questions
-- **Should hurrying a command also hurry those that it waits for?** The ticket has an urgent command issued ahead of all that aren't urgent, but rules 1 and 2 forbid that if it depends on one of them, as a flush does on an earlier write. Those rules win, so it waits, and other commands go ahead meanwhile. What it waits for doesn't become urgent, since the ticket says that the others still go oldest first. So a hurried flush behind 255 writes is no sooner for it.
+None.
 
 ## Rules that must always hold
 1. No command is issued before every command that it depends on has completed or *ended*, which means failed, been cancelled or been dropped. It isn't issued at all if rule 10 drops it.
