@@ -26,6 +26,7 @@ proof fn drops_come_in_time(queue: Queue, first: Slot, end: End) {
     }
   }
 
+  // That's because it depends on the command that's ending, which hasn't finished yet.
   prove every arrival in queue.history.accepted {
     every other: Slot {
       if arrival.is_dropped_by(queue.ending_at(other, first, end)) {
