@@ -197,7 +197,7 @@ These are proved of each call:
 - Past the deadline, `next_stuck` names every command in flight and no others.
 - `can_take_over` says yes exactly when the size is at least `table_size` (layout.stet), and the memory begins with this build's *stamp*, which is its layout number and a fixed mark, eight times over, and then with a word that could be slot 0's ticket. So it says no to cleared or erased memory, and to another number. A yes says nothing about the rest of the table.
 - It says no to every address that's 1 to 63 bytes before or after such a beginning, whatever else the memory holds.
-- No call panics or loops forever. The compiler also checks that none allocates or frees.
+- No call panics or loops forever, if the sizes that it's given are true. The compiler also checks that none allocates or frees.
 
 It's also proved that a table always has its own build's stamp and such a ticket, and that the formula for layout numbers never gives 0, or the same number for two capacities or layout versions. That a build puts its own capacity and version into the formula is only tested.
 
@@ -212,7 +212,7 @@ drain.h lists the claims above each type and function, and test/header.sh fails 
 - The C interface. hosts/c/stress.c runs 200,000 commands from several threads through hurries, failures, cancels, swaps and aborts, and checks the rules against its own records. hosts/c/edges.c tries the widest values, long lists of dependencies and the refusals.
 - That the table can be moved with memcpy.
 - That the compiler puts the stamp and slot 0's ticket at the start of the table, so that a table gets a yes from its own build, and an address near it gets a no (hosts/c/take_over.c).
-- That `table_size` is `sizeof(drain_Queue)`, so that a size gets a no just when it's less than a whole table. Stet can't ask for a type's size, so it's added up by hand, and hosts/c/take_over.c tries every size.
+- That `table_size` is `sizeof(drain_Queue)`, so that a size gets a no just when it's less than a whole table. Stet can't ask for a type's size, so it's added up by hand, and hosts/c/take_over.c tries every size up to past a whole table.
 - That the steps under Swapping images never crash, whatever size was carried. hosts/c/carried_size.c calls the first example's code with sizes of every width.
 - That a new image carries on as the old one would have. test/swap.sh hands tables between separately built images, with parked, urgent and uncollected commands.
 - That the layout number changes when it should. `layout_version` in layout.stet is set by hand, and test/layout.sh fails if the layout has changed without it. That looks at the fields' types, and at the table's bytes and the answers over a fixed series of calls, so it can miss a change of meaning that those calls don't reach.

@@ -34,8 +34,8 @@ const stamp_word_count = 8
 const stamp_size = 8 * stamp_word_count
 
 // What a table begins with. It has to be at the very start in every build, so that setting up a
-// table always overwrites an earlier image's stamp. One word would say enough, but the compiler
-// moves fields whose size is a multiple of 64 bytes ahead of the rest.
+// table always overwrites an earlier image's stamp. It has eight words because the compiler moves
+// fields whose size is a multiple of 64 bytes ahead of the rest.
 pub type Stamp { words: [u64; stamp_word_count] }
   // No code can give a table another build's stamp, or spoil its own.
   claim every word in @words { word == stamp_word }
