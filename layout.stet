@@ -30,17 +30,16 @@ fn number_for(version: Version, slot_count: Capacity) -> u32 {
 // because a table from before there were stamps begins with slot 0's ticket, which is even.
 const stamp_word = u64(layout_number) * 0x1_0000_0000 + 0xd7a1_5eb3
 
-const stamp_word_count = 8
-const stamp_size = 8 * stamp_word_count
-
 // What a table begins with. It has to be at the very start in every build, so that setting up a
 // table always overwrites an earlier image's stamp. It has eight words because the compiler moves
 // fields whose size is a multiple of 64 bytes ahead of the rest.
-pub type Stamp { words: [u64; stamp_word_count] }
+pub type Stamp { words: [u64; 8] }
   // No code can give a table another build's stamp, or spoil its own.
   claim every word in @words { word == stamp_word }
 
-pub inline fn Stamp.new() -> Stamp { Stamp { words: [stamp_word; stamp_word_count] } }
+pub inline fn Stamp.new() -> Stamp { Stamp { words: [stamp_word; 8] } }
+
+const stamp_size = 64
 
 // A Queue's size in bytes, which is C's `sizeof(drain_Queue)`. Stet can't ask for a type's size, so
 // this adds up the fields, and hosts/c/take_over.c tests the sum.
@@ -79,7 +78,7 @@ export fn can_take_over(table: [u8]) -> Bool {
   if table.size < table_size { return false }
 
   // An address inside the stamp finds too few of its words.
-  for word in 0..stamp_word_count {
+  for word in 0..stamp_size / 8 {
     if table.load_le64(8 * word) != stamp_word { return false }
   }
 
