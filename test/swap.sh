@@ -55,8 +55,9 @@ old/image resume released
 for name in smaller old larger; do $name/image number; done | sort -u > numbers.txt
 expect 3 grep -c -v -x 0 numbers.txt
 
-# Each knows how large its own table is.
-for name in smaller larger; do
+# Each knows how large its own table is. So does one with 512 slots, which the compiler pads.
+copy_source padded 512
+for name in smaller larger padded; do
   build $name take_over
   $name/take_over
 done
