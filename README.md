@@ -212,7 +212,7 @@ drain.h lists the claims above each type and function, and test/header.sh fails 
 - The C interface. hosts/c/stress.c runs 200,000 commands from several threads through hurries, failures, cancels, swaps and aborts, and checks the rules against its own records. hosts/c/edges.c tries the widest values, long lists of dependencies and the refusals.
 - That the table can be moved with memcpy.
 - That the compiler puts the stamp and slot 0's ticket at the start of the table, so that a table gets a yes from its own build, and an address near it gets a no (hosts/c/take_over.c).
-- That `table_size` is `sizeof(drain_Queue)`, so that a size gets a no just when it's less than a whole table. Stet can't ask for a type's size, so it's added up by hand, and hosts/c/take_over.c tries every size up to past a whole table.
+- That `table_size` is `sizeof(drain_Queue)`, so that a size gets a no just when it's less than a whole table. Stet can't ask for a type's size, so it's added up by hand, and hosts/c/take_over.c tries every size up to past a whole table. Run test/hosts.sh after changing `capacity` or the compiler, which may pad the table differently.
 - That the steps under Swapping images never crash, whatever size was carried. hosts/c/carried_size.c calls the first example's code with sizes of every width.
 - That a new image carries on as the old one would have. test/swap.sh hands tables between separately built images, with parked, urgent and uncollected commands.
 - That the layout number changes when it should. `layout_version` in layout.stet is set by hand, and test/layout.sh fails if the layout has changed without it. That looks at the fields' types, and at the table's bytes and the answers over a fixed series of calls, so it can miss a change of meaning that those calls don't reach.

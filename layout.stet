@@ -43,8 +43,13 @@ const stamp_size = 64
 
 // A Queue's size in bytes, which is C's `sizeof(drain_Queue)`. Stet can't ask for a type's size, so
 // this adds up the fields, and hosts/c/take_over.c tests the sum.
-const table_size = stamp_size + capacity * slot_size + set_count * (capacity / 8) + tail_size
+const table_size =
+  (stamp_size + capacity * slot_size + set_count * set_size + tail_size).round_up(size_step)
 
+// The compiler pads the table to a multiple of 64 bytes if that's just what a SlotSet takes.
+const size_step = if set_size == 64 { 64 } else { 8 }
+
+const set_size = capacity / 8
 const slot_size = 40 + 1 + 8 + 1    // One item each of `jobs`, `ends`, `causes` and `named`.
 const set_count = 2 * capacity + 7  // Two sets of blockers for each slot, and seven other SlotSets.
 const tail_size = 16 + 8 + 8        // `deadline`, `accepted_count`, and `history` with its padding.
