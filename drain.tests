@@ -1,6 +1,6 @@
 import ./command { Kind }
 
-const deadline: Ticks = 1000
+const deadline: Ticks = 500
 
 // A Queue has no `==`, because of the field that only proofs see.
 fn Queue.is_same_as(self, other: Queue) -> Bool {
@@ -539,22 +539,22 @@ test "a stalled drain is rescued by failing its hung write" {
   flush = queue.submit_flush(2)
   expect queue.issue_all() == [1]
 
-  queue.freeze(500)
+  queue.freeze(deadline)
   _ = queue.submit_read(3, 0, 8, [hung])
   _ = queue.submit_write(4, 0, 8)
   parked = queue.submit_write(5, 100, 8)
-  expect queue.status(501) == :stalled
-  expect queue.stuck(501) == [(1, true), (2, false)]
+  expect queue.status(deadline + 1) == :stalled
+  expect queue.stuck(deadline + 1) == [(1, true), (2, false)]
 
   before = queue
   expect queue.cancel(hung) fails :on_device
   expect queue.is_same_as(before)
   queue.cancel(flush)
   queue.cancel(parked)
-  expect queue.stuck(501) == [(1, true)]
+  expect queue.stuck(deadline + 1) == [(1, true)]
 
   queue.fail(hung)
-  expect queue.status(501) == :drained
+  expect queue.status(deadline + 1) == :drained
   expect queue.issue_all().is_empty()
 
   // The new image may collect before it resumes, or after.
@@ -563,7 +563,7 @@ test "a stalled drain is rescued by failing its hung write" {
   expect queue.collect_all()
     == [(1, :failed, hung), (2, :cancelled, flush), (3, :dropped, hung), (5, :cancelled, parked)]
   if not is_resumed_first {
-    expect queue.status(501) == :drained
+    expect queue.status(deadline + 1) == :drained
     queue.resume()
   }
 
@@ -673,13 +673,13 @@ test "urgency doesn't pass to one that takes a failed or dropped one's slot, eve
 test "the stuck list and collecting ignore urgency" {
   var queue = Queue()
   reads = queue.submit_reads(3)
-  queue.freeze(500)
+  queue.freeze(deadline)
   queue.hurry(reads[2])
-  expect queue.stuck(501) == [(1, false), (2, false), (3, false)]
+  expect queue.stuck(deadline + 1) == [(1, false), (2, false), (3, false)]
   expect queue.issue_all() == [3, 1, 2]
 
   for at in [2, 0, 1] { queue.fail(reads[at]) }
-  expect queue.status(501) == :drained
+  expect queue.status(deadline + 1) == :drained
   expect queue.collect_all()
     == [(1, :failed, reads[0]), (2, :failed, reads[1]), (3, :failed, reads[2])]
 }
@@ -729,4 +729,114 @@ test "a command stays urgent through an aborted update and the next freeze" {
   queue.resume()
   queue.freeze(deadline)
   expect queue.issue_all() == [2, 3, 1]
+}
+
+test "if several reasons to refuse a command are true, the first in this order is given" {
+  var queue = Queue()
+  write = queue.submit_write(1, 0, 8)
+  expect queue.issue_all() == [1]
+  queue.fail(write)
+  _ = queue.submit_reads(capacity - 1)
+
+  expect queue.submit_write(999, 0, 0, [write, 0]) fails :bad_range
+  expect queue.submit_write(999, 0, 8, [write, 0]) fails :unknown_dependency
+  expect queue.submit_write(999, 0, 8, [write]) fails :failed_dependency
+  expect queue.submit_write(999, 0, 8) fails :full
+}
+
+test "a failed write drops the flushes that were parked before it failed, and not a later one" {
+  var queue = Queue()
+  failed = queue.submit_write(1, 0, 8)
+  expect queue.issue_all() == [1]
+  queue.freeze(deadline)
+  _ = queue.submit_flush(2)
+  write = queue.submit_write(3, 0, 8)
+  _ = queue.submit_flush(4)
+
+  queue.fail(failed)
+  _ = queue.submit_flush(5)
+  expect queue.status(0) == :drained
+  expect queue.collect_all() == [(1, :failed, failed), (2, :dropped, failed), (4, :dropped, failed)]
+
+  queue.resume()
+  expect queue.issue_all() == [3]
+  _ = queue.complete(write)
+  expect queue.issue_all() == [5]
+}
+
+test "a failed flush or read only drops those that named it" {
+  var queue = Queue()
+  flush = queue.submit_flush(1)
+  read = queue.submit_read(2, 0, 8)
+  write = queue.submit_write(3, 0, 8)
+  _ = queue.submit_flush(4)
+  _ = queue.submit_read(5, 0, 8, [flush])
+  expect queue.issue_all() == [1, 2, 3]
+
+  queue.fail(flush)
+  queue.fail(read)
+  expect queue.collect_all() == [(1, :failed, flush), (2, :failed, read), (5, :dropped, flush)]
+  expect queue.issue_all().is_empty()
+  _ = queue.complete(write)
+  expect queue.issue_all() == [4]
+}
+
+test "a table that's full of cancelled commands is drained, and has room once one is collected" {
+  var queue = Queue()
+  queue.freeze(deadline)
+  reads = queue.submit_reads(capacity)
+  for read in reads.reversed() { queue.cancel(read) }
+  expect queue.status(deadline + 1) == :drained
+  expect queue.submit_read(capacity + 1, 0, 1) fails :full
+
+  expect queue.collect()?.job.ticket == reads[0]
+  _ = queue.submit_read(capacity + 1, 0, 1)
+  expect queue.issue_all().is_empty()
+
+  queue.resume()
+  expect queue.issue_all() == [capacity + 1]
+  expect queue.collect_all()
+    == List.filled_by(capacity - 1, i => (u64(i + 2), End.cancelled, reads[i + 1]))
+}
+
+test "hurrying a write and the one that it waits for brings both forward, in order" {
+  var queue = Queue()
+  _ = queue.submit_read(1, 0, 8)
+  first = queue.submit_write(2, 0, 8)
+  second = queue.submit_write(3, 4, 8)
+  _ = queue.submit_read(4, 0, 8)
+  queue.hurry(second)
+  queue.hurry(first)
+
+  expect queue.issue_next()?.ticket == first
+  _ = queue.complete(first)
+  expect queue.issue_all() == [3, 1, 4]
+}
+
+test "two commands with the same tag are told apart by their tickets" {
+  var queue = Queue()
+  first = queue.submit_write(7, 0, 8)
+  second = queue.submit_write(7, 0, 8)
+  expect first != second
+
+  queue.cancel(first)
+  expect queue.issue_next()?.ticket == second
+  expect queue.collect() is some(Ended { end: :cancelled, job, .. }) and job.ticket == first
+  expect queue.collect() is none
+  expect queue.complete(second).tag == 7
+}
+
+test "the stuck list goes on from a command that has completed since it was listed" {
+  var queue = Queue()
+  reads = queue.submit_reads(4)
+  expect queue.issue_all() == [1, 2, 3, 4]
+  queue.freeze(deadline)
+  expect queue.next_stuck(deadline + 1, 0)?.job.ticket == reads[0]
+
+  _ = queue.complete(reads[0])
+  queue.fail(reads[1])
+  _ = queue.submit_read(5, 0, 1)
+  expect queue.next_stuck(deadline + 1, reads[0])?.job.ticket == reads[2]
+  expect queue.next_stuck(deadline + 1, reads[2])?.job.ticket == reads[3]
+  expect queue.next_stuck(deadline + 1, reads[3]) is none
 }
