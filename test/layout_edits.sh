@@ -29,9 +29,9 @@ expect_caught() {
 }
 
 # Two fields, or two cases, change places.
-expect_caught drain.stet 's/^  | failed$/  | dropped/; t; s/^  | dropped$/  | failed/'
-expect_caught drain.stet 's/^  issued: Slot/  parked: Slot/; t; s/^  parked: Slot/  issued: Slot/'
-expect_caught drain.stet 's/^  writes: Slot/  blocked: Slot/; t; s/^  blocked: Slot/  writes: Slot/'
+expect_caught types.stet 's/^  | failed$/  | dropped/; t; s/^  | dropped$/  | failed/'
+expect_caught queue.stet 's/^  issued: Slot/  parked: Slot/; t; s/^  parked: Slot/  issued: Slot/'
+expect_caught queue.stet 's/^  writes: Slot/  blocked: Slot/; t; s/^  blocked: Slot/  writes: Slot/'
 expect_caught command.stet 's/tag: u64, first_block: u64 = 0/first_block: u64 = 0, tag: u64/'
 expect_caught command.stet 's/^\(pub type Kind =\) \([a-z]*\) | \([a-z]*\)/\1 \3 | \2/'
 
@@ -50,7 +50,7 @@ expect_caught drain.stet 's/@causes\[slot\] = cause/@causes[slot] = @jobs[slot].
 expect_caught drain.stet 's/candidates.intersection(@urgent)/candidates.without(@urgent)/'
 
 # The table holds something that no call uses yet, and is no larger.
-expect_caught drain.stet 's/^  history: History,/&\n  is_paused: Bool = false,/'
+expect_caught queue.stet 's/^  history: History,/&\n  is_paused: Bool = false,/'
 expect_caught command.stet 's/block_count: u32 = 0 }/block_count: u32 = 0, drive: u8 = 0 }/'
 
 start
@@ -60,7 +60,7 @@ expect_failure "add 1 to layout_version"
 
 # A comment, a call that only reads and a field's new name all keep the number.
 start
-edit drain.stet 's|^  parked: SlotSet|  // This is a new comment: One \| two.\n\n&|'
+edit queue.stet 's|^  parked: SlotSet|  // This is a new comment: One \| two.\n\n&|'
 printf '\nexport fn Queue.is_idle(self) -> Bool { @issued.is_empty() }\n' >> drain.stet
-for file in drain terms history; do edit $file.stet 's/accepted_count/arrival_count/g'; done
+for file in $(grep -l accepted_count ./*.stet); do edit $file 's/accepted_count/arrival_count/g'; done
 test/layout.sh

@@ -18,7 +18,7 @@ copy_source same 256
 copy_source smaller 192
 copy_source larger 320
 copy_source updated 256
-edit updated/drain.stet 's|^  parked: SlotSet|  // This is a new comment.\n&|'
+edit updated/queue.stet 's|^  parked: SlotSet|  // This is a new comment.\n&|'
 printf '\nexport fn Queue.is_idle(self) -> Bool { @issued.is_empty() }\n' >> updated/drain.stet
 for name in same smaller larger updated; do build $name image; done
 
