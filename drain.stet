@@ -1,8 +1,11 @@
 // A storage controller's command queue, which can be frozen and drained for a firmware swap.
 //
 // The queue has no lock, so the firmware has to make one call at a time.
+//
+// This file has the firmware's calls, each with what it promises. The promises that span many calls
+// are on `Queue`, in queue.stet.
 
-part types, queue, terms, lemmas
+part types, queue, accepting, dropping, lookups, terms, lemmas
 
 must not panic
 must terminate
@@ -29,9 +32,6 @@ claim never uses History.record_resume except [Queue.resume]
 // `collect` claims `leaves_ends_alone`. test/header.sh sees to that.
 // `claim every method` would say it once, but drain.h lists a claim of that form as not proved,
 // even when it is.
-
-// The last command's ticket has to fit in 64 bits, whichever slot it gets.
-const max_accepted = (u64.max_value() - (capacity - 1)) / capacity
 
 // Builds an empty queue in memory that the firmware provides.
 export fn Queue.new() -> Queue {
@@ -124,68 +124,6 @@ export fn Queue.submit_flush(edit self, tag: u64, after: [Ticket] = []) -> Ticke
   }
 
   @submit(Command { kind: :flush, tag }, after)
-}
-
-// The exports take plain numbers, since a bad `kind` in a Command from C would trap.
-fn Queue.submit(edit self, command: Command, after: [Ticket]) -> Ticket fails Refusal {
-  claim succeeds == (old self).can_accept(command, after)
-  claim if fails reason { (old self).may_refuse(command, after, reason) }
-  claim if succeeds {
-    @has_added(old self, result, command, after)
-  } else {
-    identical(self, old self)
-  }
-
-  if not command.is_valid() { fail :bad_range }
-  if not after.all(earlier => @could_have_given(earlier)) { fail :unknown_dependency }
-
-  // This comes before `full`, which invites a retry that would be accepted after a `collect`.
-  if after.any(earlier => @awaits_collection(earlier)) { fail :failed_dependency }
-  slot = @pending.union(@ended).first_absent() else fail :full
-  if @accepted_count >= max_accepted { fail :out_of_tickets }
-
-  // Only old tickets have been issued or completed, so the new one hasn't.
-  prove every job in @history.issued { job.ticket / capacity <= @accepted_count }
-  prove every each in @history.completed { @history.has_issued(each) }
-
-  var named_blockers = SlotSet()
-  for done, earlier in after {
-    invariant every other: Slot {
-      named_blockers.has(other) == (@pending.has(other) and after[..done].has(@jobs[other].ticket))
-    }
-
-    // One that has left the table counts as completed.
-    if @holds(earlier) { named_blockers.add(slot_of(earlier)) }
-  }
-
-  blockers = @writes_to_wait_for(command).union(named_blockers)
-
-  @accepted_count += 1
-  ticket = @accepted_count * capacity + u64(slot)
-  @jobs[slot] = Job { ticket, command }
-  @named[slot] = proof_only(after)
-  @blockers[slot] = blockers
-  @named_blockers[slot] = named_blockers
-  @pending.add(slot)
-  @urgent.remove(slot)  // The slot's last command may have been hurried.
-  if command.kind is :write { @writes.add(slot) }
-  if not blockers.is_empty() { @blocked.add(slot) }
-  if @deadline is not none { @parked.add(slot) }
-  @history.record_arrival(Job { ticket, command }, after)
-  ticket
-}
-
-inline fn Queue.writes_to_wait_for(self, command: Command) -> SlotSet {
-  proved require command.is_valid()
-  claim every slot: Slot {
-    result.has(slot) == (@pending.has(slot) and command.must_follow(@jobs[slot].command))
-  }
-
-  match command.kind {
-    :read => SlotSet()
-    :write => @writes.filter(slot => @jobs[slot].command.overlaps(command))
-    :flush => @writes
-  }
 }
 
 // Returns a command that may start now, which the firmware then has to give the device. It's the
@@ -414,152 +352,6 @@ export fn Queue.cancel(edit self, ticket: Ticket) fails Refusal {
   @end(slot_of(ticket), :cancelled)
 }
 
-// Ends the command in `first`, and drops those that can't go ahead without it.
-fn Queue.end(edit self, first: Slot, end: End) {
-  proved require @pending.has(first)
-  proved require end == if @issued.has(first) { :failed } else { :cancelled }
-
-  claim @continues(old self)
-  claim @keeps_freeze(old self)
-  claim @has_ended(old self, @jobs[first].ticket, end)
-
-  ending = @ending_with(first, end)
-  cause = @jobs[first].ticket
-
-  prove every each: Slot {
-    if ending.has(each) {
-      @pending.has(each) and (each == first or not @issued.has(each))
-    }
-  }
-
-  var rest = ending.members()
-  while rest.next() is some(slot) {
-    decreases rest.work_left()
-    invariant @history.only_differs_in_ends(old @history)
-    invariant starts_with(@history.ended, (old @history).ended)
-    invariant every each: Slot {
-      if rest.has(each) { ending.has(each) }
-    }
-
-    invariant every each: Slot {
-      if ending.has(each) and not rest.has(each) {
-        (@ends[each], @causes[each]) == (end_at(each, first, end), cause)
-          and @history.ended.has((old self).ending_at(each, first, end))
-      } else {
-        (@ends[each], @causes[each]) == old (@ends[each], @causes[each])
-      }
-    }
-
-    invariant every each in @history.ended {
-      at = slot_of(each.job.ticket)
-      (old @history).ended.has(each)
-        or (ending.has(at) and each == (old self).ending_at(at, first, end))
-    }
-
-    @ends[slot] = end_at(slot, first, end)
-    @causes[slot] = cause
-    @history.record_end(@jobs[slot], @ends[slot], cause)
-  }
-
-  prove every each: Slot {
-    if ending.has(each) { @history.has_ended_as(@jobs[each], @ends[each], cause) }
-  }
-
-  proof drops_miss_none(old self, ending, first, end)
-  proof drops_have_reasons(old self, ending, first, end, @history)
-
-  @ended = @ended.union(ending)
-  @pending = @pending.without(ending)
-  @writes = @writes.without(ending)
-  @blocked = @blocked.without(ending)
-  @issued = @issued.without(ending)
-  @parked = @parked.without(ending)
-  stop_waiting(edit @blocked, edit @blockers, ending)
-
-  prove every each: Slot {
-    if (old @pending).has(each) and @ended.has(each) {
-      ending.has(each) and @ends[each] == end_at(each, first, end)
-    }
-  }
-}
-
-inline fn end_at(slot: Slot, first: Slot, end: End) -> End {
-  if slot == first { end } else { :dropped }
-}
-
-// Has each blocked command stop waiting for those in `gone`.
-fn stop_waiting(edit blocked: SlotSet, edit blockers: [SlotSet; capacity], gone: SlotSet) {
-  claim every slot: Slot {
-    blocked.has(slot) == ((old blocked).has(slot) and not blockers[slot].is_empty())
-  }
-
-  claim every slot: Slot {
-    every other: Slot {
-      blockers[slot].has(other)
-        == ((old blockers)[slot].has(other) and not (gone.has(other) and (old blocked).has(slot)))
-    }
-  }
-
-  var rest = blocked.members()
-  while rest.next() is some(waiter) {
-    decreases rest.work_left()
-    invariant every each: Slot {
-      if rest.has(each) { (old blocked).has(each) }
-    }
-
-    invariant every each: Slot {
-      blocked.has(each)
-        == ((old blocked).has(each) and (rest.has(each) or not blockers[each].is_empty()))
-    }
-
-    invariant every each: Slot {
-      every other: Slot {
-        blockers[each].has(other)
-          == ((old blockers)[each].has(other)
-            and (not gone.has(other) or rest.has(each) or not (old blocked).has(each)))
-      }
-    }
-
-    blockers[waiter] = blockers[waiter].without(gone)
-    if blockers[waiter].is_empty() { blocked.remove(waiter) }
-  }
-}
-
-// Returns `first` and every command that would be dropped if it met this end. A chain may be as
-// long as the table, so this keeps a set of the commands that it has visited, and doesn't recurse.
-fn Queue.ending_with(self, first: Slot, end: End) -> SlotSet {
-  claim every slot: Slot {
-    result.has(slot) == (slot == first or @must_drop_with(slot, result, first, end))
-  }
-
-  var ending = SlotSet(), visited = SlotSet()
-  ending.add(first)
-  while ending.without(visited).first() is some(slot) {
-    decreases visited.room_left()
-    invariant every each: Slot {
-      if visited.has(each) { ending.has(each) }
-    }
-
-    invariant every each: Slot {
-      ending.has(each) == (each == first or @must_drop_with(each, visited, first, end))
-    }
-
-    visited.add(slot)
-    slot_end = end_at(slot, first, end)
-    dropped = @blocked.without(ending).filter(waiter => @is_dropped_by(waiter, slot, slot_end))
-    ending = ending.union(dropped)
-  }
-
-  ending
-}
-
-// All the blockers that a flush didn't name are writes.
-inline fn Queue.is_dropped_by(self, waiter: Slot, other: Slot, end: End) -> Bool {
-  @blockers[waiter].has(other)
-    and (@named_blockers[waiter].has(other)
-      or (@jobs[waiter].command.kind is :flush and end is not :cancelled))
-}
-
 // Hands back the earliest accepted of the commands that have ended, and frees its slot. From then
 // on, naming it counts as naming a completed command. Returns none if there's nothing to collect.
 export fn Queue.collect(edit self) -> Ended? {
@@ -711,70 +503,3 @@ export fn Queue.next_stuck(self, now: Ticks, previous: Ticket) -> Stuck? {
   slot = try @oldest(@in_flight().filter(each => @jobs[each].ticket > previous))
   Stuck { job: @jobs[slot], is_issued: @issued.has(slot) }
 }
-
-inline fn Queue.is_frozen(self) -> Bool { @deadline is not none }
-
-inline fn Queue.in_flight(self) -> SlotSet { @pending.without(@parked) }
-
-// A slot only remembers its latest ticket, so an older one that's made up looks like a finished
-// command's.
-inline fn Queue.could_have_given(self, ticket: Ticket) -> Bool {
-  capacity <= ticket <= @jobs[slot_of(ticket)].ticket
-}
-
-inline fn Queue.holds(self, ticket: Ticket) -> Bool {
-  @pending.has(slot_of(ticket)) and @jobs[slot_of(ticket)].ticket == ticket
-}
-
-inline fn Queue.awaits_collection(self, ticket: Ticket) -> Bool {
-  @ended.has(slot_of(ticket)) and @jobs[slot_of(ticket)].ticket == ticket
-}
-
-inline fn Queue.is_on_device(self, ticket: Ticket) -> Bool {
-  @holds(ticket) and @issued.has(slot_of(ticket))
-}
-
-// Returns the oldest urgent candidate, or the oldest of all if none is urgent.
-inline fn Queue.first_in_turn(self, candidates: SlotSet) -> Slot? {
-  claim (result is none) == candidates.is_empty()
-  claim if result is some(best) {
-    candidates.has(best) and every slot: Slot {
-      if candidates.has(slot) and @pending.has(slot) and @pending.has(best) {
-        not @history.goes_before(@jobs[slot].ticket, @jobs[best].ticket)
-      }
-    }
-  }
-
-  urgent = candidates.intersection(@urgent)
-  @oldest(if urgent.is_empty() { candidates } else { urgent })
-}
-
-inline fn Queue.oldest(self, candidates: SlotSet) -> Slot? {
-  claim (result is none) == candidates.is_empty()
-  claim if result is some(best) {
-    candidates.has(best) and every slot: Slot {
-      if candidates.has(slot) { @jobs[best].ticket <= @jobs[slot].ticket }
-    }
-  }
-
-  var rest = candidates.members()
-  var best = try rest.next(), best_ticket = @jobs[best].ticket
-  while rest.next() is some(slot) {
-    decreases rest.work_left()
-    invariant candidates.has(best) and best_ticket == @jobs[best].ticket
-    invariant every each: Slot {
-      if rest.has(each) { candidates.has(each) }
-    }
-
-    invariant every each: Slot {
-      if candidates.has(each) and not rest.has(each) { best_ticket <= @jobs[each].ticket }
-    }
-
-    ticket = @jobs[slot].ticket
-    if ticket < best_ticket { (best, best_ticket) = (slot, ticket) }
-  }
-
-  best
-}
-
-inline fn slot_of(ticket: Ticket) -> Slot { Int(ticket % capacity) }

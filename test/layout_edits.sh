@@ -46,8 +46,8 @@ test/layout.sh
 expect_caught slots.stet 's|(slot % 64) }|(63 - slot % 64) }|; s|trailing_zeros|leading_zeros|
   s|@word &= @word - 1|@word \&= ~bit(slot)|'
 expect_caught drain.stet 's/if now > deadline/if now >= deadline/'
-expect_caught drain.stet 's/@causes\[slot\] = cause/@causes[slot] = @jobs[slot].ticket/'
-expect_caught drain.stet 's/candidates.intersection(@urgent)/candidates.without(@urgent)/'
+expect_caught dropping.stet 's/@causes\[slot\] = cause/@causes[slot] = @jobs[slot].ticket/'
+expect_caught lookups.stet 's/candidates.intersection(@urgent)/candidates.without(@urgent)/'
 
 # The table holds something that no call uses yet, and is no larger.
 expect_caught queue.stet 's/^  history: History,/&\n  is_paused: Bool = false,/'
@@ -55,12 +55,15 @@ expect_caught command.stet 's/block_count: u32 = 0 }/block_count: u32 = 0, drive
 
 start
 edit command.stet 's/^pub type Kind = .*/& | trim/'
-edit drain.stet 's/^    :flush => @writes/    :flush | :trim => @writes/'
+edit accepting.stet 's/^    :flush => @writes/    :flush | :trim => @writes/'
 expect_failure "add 1 to layout_version"
 
 # A comment, a call that only reads and a field's new name all keep the number.
 start
 edit queue.stet 's|^  parked: SlotSet|  // This is a new comment: One \| two.\n\n&|'
 printf '\nexport fn Queue.is_idle(self) -> Bool { @issued.is_empty() }\n' >> drain.stet
-for file in $(grep -l accepted_count ./*.stet); do edit $file 's/accepted_count/arrival_count/g'; done
+for file in $(grep -l accepted_count ./*.stet); do
+  edit $file 's/accepted_count/arrival_count/g'
+done
+
 test/layout.sh

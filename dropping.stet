@@ -1,0 +1,149 @@
+// How a failure or a cancel ends a command, and drops those that needed it.
+
+part of drain
+
+// Ends the command in `first`, and drops those that can't go ahead without it.
+fn Queue.end(edit self, first: Slot, end: End) {
+  proved require @pending.has(first)
+  proved require end == if @issued.has(first) { :failed } else { :cancelled }
+
+  claim @continues(old self)
+  claim @keeps_freeze(old self)
+  claim @has_ended(old self, @jobs[first].ticket, end)
+
+  ending = @ending_with(first, end)
+  cause = @jobs[first].ticket
+
+  prove every each: Slot {
+    if ending.has(each) {
+      @pending.has(each) and (each == first or not @issued.has(each))
+    }
+  }
+
+  var rest = ending.members()
+  while rest.next() is some(slot) {
+    decreases rest.work_left()
+    invariant @history.only_differs_in_ends(old @history)
+    invariant starts_with(@history.ended, (old @history).ended)
+    invariant every each: Slot {
+      if rest.has(each) { ending.has(each) }
+    }
+
+    invariant every each: Slot {
+      if ending.has(each) and not rest.has(each) {
+        (@ends[each], @causes[each]) == (end_at(each, first, end), cause)
+          and @history.ended.has((old self).ending_at(each, first, end))
+      } else {
+        (@ends[each], @causes[each]) == old (@ends[each], @causes[each])
+      }
+    }
+
+    invariant every each in @history.ended {
+      at = slot_of(each.job.ticket)
+      (old @history).ended.has(each)
+        or (ending.has(at) and each == (old self).ending_at(at, first, end))
+    }
+
+    @ends[slot] = end_at(slot, first, end)
+    @causes[slot] = cause
+    @history.record_end(@jobs[slot], @ends[slot], cause)
+  }
+
+  prove every each: Slot {
+    if ending.has(each) { @history.has_ended_as(@jobs[each], @ends[each], cause) }
+  }
+
+  proof drops_miss_none(old self, ending, first, end)
+  proof drops_have_reasons(old self, ending, first, end, @history)
+
+  @ended = @ended.union(ending)
+  @pending = @pending.without(ending)
+  @writes = @writes.without(ending)
+  @blocked = @blocked.without(ending)
+  @issued = @issued.without(ending)
+  @parked = @parked.without(ending)
+  stop_waiting(edit @blocked, edit @blockers, ending)
+
+  prove every each: Slot {
+    if (old @pending).has(each) and @ended.has(each) {
+      ending.has(each) and @ends[each] == end_at(each, first, end)
+    }
+  }
+}
+
+inline fn end_at(slot: Slot, first: Slot, end: End) -> End {
+  if slot == first { end } else { :dropped }
+}
+
+// Has each blocked command stop waiting for those in `gone`.
+fn stop_waiting(edit blocked: SlotSet, edit blockers: [SlotSet; capacity], gone: SlotSet) {
+  claim every slot: Slot {
+    blocked.has(slot) == ((old blocked).has(slot) and not blockers[slot].is_empty())
+  }
+
+  claim every slot: Slot {
+    every other: Slot {
+      blockers[slot].has(other)
+        == ((old blockers)[slot].has(other) and not (gone.has(other) and (old blocked).has(slot)))
+    }
+  }
+
+  var rest = blocked.members()
+  while rest.next() is some(waiter) {
+    decreases rest.work_left()
+    invariant every each: Slot {
+      if rest.has(each) { (old blocked).has(each) }
+    }
+
+    invariant every each: Slot {
+      blocked.has(each)
+        == ((old blocked).has(each) and (rest.has(each) or not blockers[each].is_empty()))
+    }
+
+    invariant every each: Slot {
+      every other: Slot {
+        blockers[each].has(other)
+          == ((old blockers)[each].has(other)
+            and (not gone.has(other) or rest.has(each) or not (old blocked).has(each)))
+      }
+    }
+
+    blockers[waiter] = blockers[waiter].without(gone)
+    if blockers[waiter].is_empty() { blocked.remove(waiter) }
+  }
+}
+
+// Returns `first` and every command that would be dropped if it met this end. A chain may be as
+// long as the table, so this keeps a set of the commands that it has visited, and doesn't recurse.
+fn Queue.ending_with(self, first: Slot, end: End) -> SlotSet {
+  claim every slot: Slot {
+    result.has(slot) == (slot == first or @must_drop_with(slot, result, first, end))
+  }
+
+  var ending = SlotSet(), visited = SlotSet()
+  ending.add(first)
+  while ending.without(visited).first() is some(slot) {
+    decreases visited.room_left()
+    invariant every each: Slot {
+      if visited.has(each) { ending.has(each) }
+    }
+
+    invariant every each: Slot {
+      ending.has(each) == (each == first or @must_drop_with(each, visited, first, end))
+    }
+
+    visited.add(slot)
+    slot_end = end_at(slot, first, end)
+    dropped = @blocked.without(ending).filter(waiter => @is_dropped_by(waiter, slot, slot_end))
+    ending = ending.union(dropped)
+  }
+
+  ending
+}
+
+// All the blockers that a flush didn't name are writes.
+inline fn Queue.is_dropped_by(self, waiter: Slot, other: Slot, end: End) -> Bool {
+  @blockers[waiter].has(other)
+    and (@named_blockers[waiter].has(other)
+      or (@jobs[waiter].command.kind is :flush and end is not :cancelled))
+}
