@@ -5,7 +5,7 @@
 // This file has the firmware's calls, each with what it promises. The promises that span many calls
 // are on `Queue`, in queue.stet.
 
-part types, queue, accepting, dropping, lookups, terms, lemmas
+part types, queue, accepting, dropping, lookups, bookkeeping, terms, lemmas
 
 must not panic
 must terminate

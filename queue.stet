@@ -1,4 +1,4 @@
-// The table, and the rules that hold of it after any sequence of calls.
+// The table, and below it the promises to the firmware that hold after any sequence of calls.
 
 part of drain
 
@@ -43,22 +43,26 @@ pub type Queue {
     @history.has_accepted(ending.job)
       and (@history.collected.has(ending.job.ticket) or @has_uncollected(ending.job))
   }
+
   // No command comes back twice: it's only collected once, after it has ended, and one that has
   // ended never completes.
   claim every ticket in @history.collected {
     @history.times_collected(ticket) == 1 and @history.has_ended(ticket)
   }
   claim every ending in @history.ended { not @history.completed.has(ending.job.ticket) }
+
   // A command only ends in one way.
   claim every ending in @history.ended {
     every other in @history.ended {
       if ending.job.ticket == other.job.ticket { ending == other }
     }
   }
+
   // A failed command was issued, and a cancelled or dropped one never is.
   claim every ending in @history.ended {
     @history.has_issued(ending.job.ticket) == (ending.end is :failed)
   }
+
   // No command is dropped without a reason, whose cause it shares. Any other is its own cause.
   claim every ending in @history.ended {
     every arrival in @history.accepted {
@@ -70,6 +74,7 @@ pub type Queue {
   claim every ending in @history.ended {
     ending.end is :dropped or ending.cause == ending.job.ticket
   }
+
   // A command that has a reason to be dropped has ended, and is never issued.
   claim every arrival in @history.accepted {
     every ending in @history.ended {
@@ -78,6 +83,7 @@ pub type Queue {
       }
     }
   }
+
   // No command is accepted that names one that has ended, unless that has been collected.
   claim every arrival in @history.accepted {
     every ending in @history.ended {
@@ -86,14 +92,22 @@ pub type Queue {
       }
     }
   }
+
+  // No command is accepted with a dependency from the future, which would pass for a completed one.
+  claim every at, arrival in @history.accepted {
+    every earlier in arrival.after { at > 0 and earlier <= @history.accepted[at - 1].job.ticket }
+  }
+
   // No command is issued twice, and each is issued just as it was accepted.
   claim every job in @history.issued {
     @history.times_issued(job.ticket) == 1 and @history.has_accepted(job)
   }
+
   // No command completes twice, or without being issued.
   claim every ticket in @history.completed {
     @history.times_completed(ticket) == 1 and @history.has_issued(ticket)
   }
+
   // No command is issued before all that it depends on have completed or ended.
   claim every later in @history.accepted {
     every earlier in @history.accepted {
@@ -102,6 +116,7 @@ pub type Queue {
       }
     }
   }
+
   // A flush never tells a host that its data is safe unless each earlier write has completed, was
   // cancelled, or had already ended when the flush arrived.
   claim every job in @history.issued {
@@ -115,6 +130,7 @@ pub type Queue {
       }
     }
   }
+
   // The writes to any one block are issued in the order they arrived.
   claim every at, job in @history.issued {
     every before in @history.issued[..at] {
@@ -125,98 +141,7 @@ pub type Queue {
       }
     }
   }
-  // A freeze lasts until `resume`, and no command that has arrived during it has been issued.
-  claim @deadline == @history.deadline
-  claim every ticket in @history.parked {
-    @deadline is not none and not @history.has_issued(ticket)
-  }
-  // The pending commands were accepted and haven't completed or ended, and the table knows which of
-  // them are issued or parked.
-  claim every slot: Slot {
-    if @pending.has(slot) {
-      ticket = @jobs[slot].ticket
-      @history.has_accepted(@jobs[slot])
-        and not @history.has_finished(ticket)
-        and @issued.has(slot) == @history.has_issued(ticket)
-        and @parked.has(slot) == @history.parked.has(ticket)
-    }
-  }
-  // A command is urgent exactly when its own ticket has been hurried, so it never inherits that
-  // from its slot. No ticket is hurried before it's given out.
-  claim every slot: Slot {
-    if @pending.has(slot) {
-      @urgent.has(slot) == @history.hurried.has(@jobs[slot].ticket)
-    }
-  }
-  claim every ticket in @history.hurried { @history.has_given(ticket) }
-  // Those that wait to be collected ended just as the table says, and haven't been collected yet.
-  claim every slot: Slot {
-    if @ended.has(slot) {
-      slot_of(@jobs[slot].ticket) == slot
-        and @history.has_ended_as(@jobs[slot], @ends[slot], @causes[slot])
-        and not @history.collected.has(@jobs[slot].ticket)
-    }
-  }
-  claim every ending in @history.ended { ending.accepted_count <= @accepted_count }
-  // Tickets rise in order of arrival, so none is used twice, and a command only names earlier ones.
-  claim @history.accepted.size == @accepted_count
-  claim every at, arrival in @history.accepted {
-    arrival.job.ticket / capacity == at + 1
-      and every earlier in arrival.after { earlier / capacity <= at }
-  }
-  // No command is accepted with a dependency from the future, which would pass for a completed one.
-  claim every at, arrival in @history.accepted {
-    every earlier in arrival.after { at > 0 and earlier <= @history.accepted[at - 1].job.ticket }
-  }
-  // Each slot remembers the latest ticket that it has had.
-  claim every arrival in @history.accepted {
-    arrival.job.ticket <= @jobs[slot_of(arrival.job.ticket)].ticket
-  }
-  claim every slot: Slot {
-    @jobs[slot].ticket == 0 or @history.has_accepted(@jobs[slot])
-  }
-  // Whatever the hosts send, the word after the stamp is one that `begins_a_table` allows.
-  claim @jobs[0].ticket % capacity == 0
-  // Each command is valid, is in the slot that its ticket says, and only names earlier ones.
-  claim every slot: Slot {
-    if @pending.has(slot) {
-      @jobs[slot].command.is_valid()
-        and slot_of(@jobs[slot].ticket) == slot
-        and 1 <= @jobs[slot].ticket / capacity <= @accepted_count
-        and every earlier in @named[slot] { earlier / capacity < @jobs[slot].ticket / capacity }
-    }
-  }
-  // The sets agree with the commands.
-  claim every slot: Slot {
-    @writes.has(slot) == (@pending.has(slot) and @jobs[slot].command.kind is :write)
-  }
-  claim every slot: Slot {
-    @blocked.has(slot) == (@pending.has(slot) and not @blockers[slot].is_empty())
-  }
-  claim every slot: Slot {
-    every other: Slot {
-      if @pending.has(slot) { @blockers[slot].has(other) == @waits_for(slot, other) }
-    }
-  }
-  claim every slot: Slot {
-    every other: Slot {
-      if @pending.has(slot) and @blockers[slot].has(other) {
-        @named_blockers[slot].has(other) == @named[slot].has(@jobs[other].ticket)
-      }
-    }
-  }
-  claim every slot: Slot {
-    if @issued.has(slot) { @is_in_flight(slot) and not @blocked.has(slot) }
-  }
-  // Commands are only parked during a freeze, and are newer than all that are in flight.
-  claim every slot: Slot {
-    if @parked.has(slot) { @pending.has(slot) and @deadline is not none }
-  }
-  claim every slot: Slot {
-    every other: Slot {
-      if @parked.has(slot) and @is_in_flight(other) { @jobs[other].ticket < @jobs[slot].ticket }
-    }
-  }
+
   // No two writes to the same block are ever on the device together, and no write gets there while
   // an earlier one to the same block is unfinished.
   claim every slot: Slot {
@@ -231,3 +156,38 @@ pub type Queue {
       }
     }
   }
+
+  // A freeze lasts until `resume`, and no command that has arrived during it has been issued.
+  claim @deadline == @history.deadline
+  claim every ticket in @history.parked {
+    @deadline is not none and not @history.has_issued(ticket)
+  }
+
+  // A command is urgent exactly when its own ticket has been hurried, so it never inherits that
+  // from its slot. No ticket is hurried before it's given out.
+  claim every slot: Slot {
+    if @pending.has(slot) {
+      @urgent.has(slot) == @history.hurried.has(@jobs[slot].ticket)
+    }
+  }
+  claim every ticket in @history.hurried { @history.has_given(ticket) }
+
+  // Whatever the hosts send, the word after the stamp is one that `begins_a_table` allows.
+  claim @jobs[0].ticket % capacity == 0
+
+  // Those are all the promises. Their proofs rest on these facts, which are in bookkeeping.stet.
+  claim @pending_agrees_with_history()
+  claim @ended_agrees_with_history()
+  claim @ends_are_in_the_past()
+  claim @count_agrees_with_history()
+  claim @tickets_rise()
+  claim @slots_have_no_stale_ticket()
+  claim @slots_have_no_made_up_job()
+  claim @pending_jobs_are_valid()
+  claim @writes_agree_with_jobs()
+  claim @blocked_agrees_with_blockers()
+  claim @blockers_agree_with_jobs()
+  claim @named_blockers_were_named()
+  claim @issued_are_in_flight_and_unblocked()
+  claim @parked_are_pending_in_a_freeze()
+  claim @parked_are_newer_than_those_in_flight()
