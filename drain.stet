@@ -45,8 +45,9 @@ export fn Queue.new() -> Queue {
   Queue { jobs: [unused; capacity], history: History() }
 }
 
-// Accepts a read. Like any command, it waits until those in `after` have completed. It doesn't wait
-// for other writes, even to the same blocks.
+// Accepts a read. Like any command, it waits until those in `after` have completed, and is dropped
+// if one of them fails, is cancelled or is dropped. It doesn't wait for other writes, even to the
+// same blocks.
 export fn Queue.submit_read(
   edit self,
   tag: u64,
@@ -322,10 +323,14 @@ export fn Queue.fail(edit self, ticket: Ticket) fails Refusal {
 
   claim succeeds == (old @history).is_on_device(ticket)
   claim succeeds or fails :not_issued
-  claim if succeeds { @has_ended(old self, ticket, :failed) } else { identical(self, old self) }
+  claim if succeeds {
+    @only_differs_by_end_of(old self, ticket, :failed)
+  } else {
+    identical(self, old self)
+  }
 
   if not @is_on_device(ticket) { fail :not_issued }
-  @end(slot_of(ticket), :failed)
+  @end_and_drop(slot_of(ticket), :failed)
 }
 
 // Takes back a command that's waiting or parked, and drops all that can no longer go ahead.
@@ -345,11 +350,15 @@ export fn Queue.cancel(edit self, ticket: Ticket) fails Refusal {
     reason == if before.is_on_device(ticket) { :on_device } else { :not_waiting }
   }
 
-  claim if succeeds { @has_ended(old self, ticket, :cancelled) } else { identical(self, old self) }
+  claim if succeeds {
+    @only_differs_by_end_of(old self, ticket, :cancelled)
+  } else {
+    identical(self, old self)
+  }
 
   if @is_on_device(ticket) { fail :on_device }
   if not @holds(ticket) { fail :not_waiting }
-  @end(slot_of(ticket), :cancelled)
+  @end_and_drop(slot_of(ticket), :cancelled)
 }
 
 // Hands back the earliest accepted of the commands that have ended, and frees its slot. From then

@@ -3,34 +3,34 @@
 part of drain
 
 // Ends the command in `first`, and drops those that can't go ahead without it.
-fn Queue.end(edit self, first: Slot, end: End) {
+fn Queue.end_and_drop(edit self, first: Slot, end: End) {
   proved require @pending.has(first)
   proved require end == if @issued.has(first) { :failed } else { :cancelled }
 
   claim @continues(old self)
   claim @keeps_freeze(old self)
-  claim @has_ended(old self, @jobs[first].ticket, end)
+  claim @only_differs_by_end_of(old self, @jobs[first].ticket, end)
 
-  ending = @ending_with(first, end)
+  to_end = @slots_to_end(first, end)
   cause = @jobs[first].ticket
 
   prove every each: Slot {
-    if ending.has(each) {
+    if to_end.has(each) {
       @pending.has(each) and (each == first or not @issued.has(each))
     }
   }
 
-  var rest = ending.members()
+  var rest = to_end.members()
   while rest.next() is some(slot) {
     decreases rest.work_left()
     invariant @history.only_differs_in_ends(old @history)
     invariant starts_with(@history.ended, (old @history).ended)
     invariant every each: Slot {
-      if rest.has(each) { ending.has(each) }
+      if rest.has(each) { to_end.has(each) }
     }
 
     invariant every each: Slot {
-      if ending.has(each) and not rest.has(each) {
+      if to_end.has(each) and not rest.has(each) {
         (@ends[each], @causes[each]) == (end_at(each, first, end), cause)
           and @history.ended.has((old self).ending_at(each, first, end))
       } else {
@@ -41,7 +41,7 @@ fn Queue.end(edit self, first: Slot, end: End) {
     invariant every each in @history.ended {
       at = slot_of(each.job.ticket)
       (old @history).ended.has(each)
-        or (ending.has(at) and each == (old self).ending_at(at, first, end))
+        or (to_end.has(at) and each == (old self).ending_at(at, first, end))
     }
 
     @ends[slot] = end_at(slot, first, end)
@@ -50,23 +50,23 @@ fn Queue.end(edit self, first: Slot, end: End) {
   }
 
   prove every each: Slot {
-    if ending.has(each) { @history.has_ended_as(@jobs[each], @ends[each], cause) }
+    if to_end.has(each) { @history.has_ended_as(@jobs[each], @ends[each], cause) }
   }
 
-  proof drops_miss_none(old self, ending, first, end)
-  proof drops_have_reasons(old self, ending, first, end, @history)
+  proof drops_miss_none(old self, to_end, first, end)
+  proof drops_have_reasons(old self, to_end, first, end, @history)
 
-  @ended = @ended.union(ending)
-  @pending = @pending.without(ending)
-  @writes = @writes.without(ending)
-  @blocked = @blocked.without(ending)
-  @issued = @issued.without(ending)
-  @parked = @parked.without(ending)
-  stop_waiting(edit @blocked, edit @blockers, ending)
+  @ended = @ended.union(to_end)
+  @pending = @pending.without(to_end)
+  @writes = @writes.without(to_end)
+  @blocked = @blocked.without(to_end)
+  @issued = @issued.without(to_end)
+  @parked = @parked.without(to_end)
+  stop_waiting(edit @blocked, edit @blockers, to_end)
 
   prove every each: Slot {
     if (old @pending).has(each) and @ended.has(each) {
-      ending.has(each) and @ends[each] == end_at(each, first, end)
+      to_end.has(each) and @ends[each] == end_at(each, first, end)
     }
   }
 }
@@ -115,30 +115,30 @@ fn stop_waiting(edit blocked: SlotSet, edit blockers: [SlotSet; capacity], gone:
 
 // Returns `first` and every command that would be dropped if it met this end. A chain may be as
 // long as the table, so this keeps a set of the commands that it has visited, and doesn't recurse.
-fn Queue.ending_with(self, first: Slot, end: End) -> SlotSet {
+fn Queue.slots_to_end(self, first: Slot, end: End) -> SlotSet {
   claim every slot: Slot {
     result.has(slot) == (slot == first or @must_drop_with(slot, result, first, end))
   }
 
-  var ending = SlotSet(), visited = SlotSet()
-  ending.add(first)
-  while ending.without(visited).first() is some(slot) {
+  var to_end = SlotSet(), visited = SlotSet()
+  to_end.add(first)
+  while to_end.without(visited).first() is some(slot) {
     decreases visited.room_left()
     invariant every each: Slot {
-      if visited.has(each) { ending.has(each) }
+      if visited.has(each) { to_end.has(each) }
     }
 
     invariant every each: Slot {
-      ending.has(each) == (each == first or @must_drop_with(each, visited, first, end))
+      to_end.has(each) == (each == first or @must_drop_with(each, visited, first, end))
     }
 
     visited.add(slot)
     slot_end = end_at(slot, first, end)
-    dropped = @blocked.without(ending).filter(waiter => @is_dropped_by(waiter, slot, slot_end))
-    ending = ending.union(dropped)
+    dropped = @blocked.without(to_end).filter(waiter => @is_dropped_by(waiter, slot, slot_end))
+    to_end = to_end.union(dropped)
   }
 
-  ending
+  to_end
 }
 
 // All the blockers that a flush didn't name are writes.

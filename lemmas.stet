@@ -36,24 +36,24 @@ proof fn drops_come_in_time(queue: Queue, first: Slot, end: End) {
   }
 }
 
-// Once the history has all of `ending`, it has a reason for each of them that's dropped.
+// Once the history has all of `to_end`, it has a reason for each of them that's dropped.
 proof fn drops_have_reasons(
   queue: Queue,
-  ending: SlotSet,
+  to_end: SlotSet,
   first: Slot,
   end: End,
   history: History,
 ) {
   require every slot: Slot {
-    if ending.has(slot) {
+    if to_end.has(slot) {
       history.ended.has(queue.ending_at(slot, first, end))
-        and (slot == first or queue.must_drop_with(slot, ending, first, end))
+        and (slot == first or queue.must_drop_with(slot, to_end, first, end))
     }
   }
 
   claim every arrival in queue.history.accepted {
     slot = slot_of(arrival.job.ticket)
-    if ending.has(slot) and slot != first and queue.jobs[slot] == arrival.job {
+    if to_end.has(slot) and slot != first and queue.jobs[slot] == arrival.job {
       any other in history.ended {
         arrival.is_dropped_by(other) and other.cause == queue.jobs[first].ticket
       }
@@ -63,23 +63,23 @@ proof fn drops_have_reasons(
   drops_agree(queue, first, end)
 }
 
-// A command that one of `ending` gives a reason to drop is in `ending` too, or has ended already.
-proof fn drops_miss_none(queue: Queue, ending: SlotSet, first: Slot, end: End) {
+// A command that one of `to_end` gives a reason to drop is in `to_end` too, or has ended already.
+proof fn drops_miss_none(queue: Queue, to_end: SlotSet, first: Slot, end: End) {
   require every slot: Slot {
-    if ending.has(slot) {
+    if to_end.has(slot) {
       queue.pending.has(slot)
     } else {
-      not queue.must_drop_with(slot, ending, first, end)
+      not queue.must_drop_with(slot, to_end, first, end)
     }
   }
 
   claim every arrival in queue.history.accepted {
     every other: Slot {
       ticket = arrival.job.ticket
-      if ending.has(other) and arrival.is_dropped_by(queue.ending_at(other, first, end)) {
+      if to_end.has(other) and arrival.is_dropped_by(queue.ending_at(other, first, end)) {
         not queue.history.has_issued(ticket)
           and (queue.history.has_ended(ticket)
-            or (ending.has(slot_of(ticket)) and queue.has_arrival(arrival)))
+            or (to_end.has(slot_of(ticket)) and queue.has_arrival(arrival)))
       }
     }
   }

@@ -156,7 +156,7 @@ spec fn Queue.has_added(
 
 // Whether this is `before` with one command ended, those that it drops dropped, and no other
 // change. A command only waits for earlier ones, so just one set of dropped commands fits this.
-spec fn Queue.has_ended(self, before: Queue, ticket: Ticket, end: End) -> Bool {
+spec fn Queue.only_differs_by_end_of(self, before: Queue, ticket: Ticket, end: End) -> Bool {
   (@jobs, @deadline, @accepted_count) == (before.jobs, before.deadline, before.accepted_count)
     and @history.only_differs_in_ends(before.history)
     and every slot: Slot {

@@ -68,7 +68,7 @@ $usual_claims
 expect_failure "drain_Queue_time_out has to claim leaves_device_alone" "$project/test/header.sh"
 
 # These drop a command that nobody cancelled, or leave a host without its answer.
-add 'export fn Queue.evict(edit self, slot: Slot) { @end(slot, :cancelled) }'
+add 'export fn Queue.evict(edit self, slot: Slot) { @end_and_drop(slot, :cancelled) }'
 expect_failure "breaks a .claim never uses History.record_end" stet check drain.stet
 
 add 'export fn Queue.forget(edit self) { @ended = SlotSet() }'

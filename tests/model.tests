@@ -45,20 +45,20 @@ fn Pending.is_dropped_by(self, other: Ended) -> Bool {
 }
 
 // A command only depends on earlier ones, so one pass in order of arrival follows every chain.
-fn Model.end(edit self, cause: Ticket, end: End) {
-  var ending = List<Ended>(), spared = List<Pending>()
+fn Model.end_and_drop(edit self, cause: Ticket, end: End) {
+  var newly_ended = List<Ended>(), spared = List<Pending>()
   for each in @pending {
     if each.job.ticket == cause {
-      ending.push(Ended { job: each.job, end, cause })
-    } else if ending.any(other => each.is_dropped_by(other)) {
-      ending.push(Ended { job: each.job, end: :dropped, cause })
+      newly_ended.push(Ended { job: each.job, end, cause })
+    } else if newly_ended.any(other => each.is_dropped_by(other)) {
+      newly_ended.push(Ended { job: each.job, end: :dropped, cause })
     } else {
       spared.push(each)
     }
   }
 
   @pending = spared
-  @ended.append(ending)
+  @ended.append(newly_ended)
 }
 
 fn Model.collect(edit self) -> Ended? {
@@ -163,7 +163,7 @@ fn Pair.complete(edit self, ticket: Ticket) {
 fn Pair.fail(edit self, ticket: Ticket) {
   if @model.stage_of(ticket) == :issued {
     @queue.fail(ticket)
-    @model.end(ticket, :failed)
+    @model.end_and_drop(ticket, :failed)
   } else {
     expect @queue.fail(ticket) fails :not_issued
   }
@@ -175,7 +175,7 @@ fn Pair.cancel(edit self, ticket: Ticket) {
     some(:issued) => { expect @queue.cancel(ticket) fails :on_device }
     some(:waiting | :parked) => {
       @queue.cancel(ticket)
-      @model.end(ticket, :cancelled)
+      @model.end_and_drop(ticket, :cancelled)
     }
   }
 }
