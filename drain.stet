@@ -284,29 +284,7 @@ export fn Queue.complete(edit self, ticket: Ticket) -> Command fails Refusal {
   @history.record_completion(ticket)
 
   // No command may go on waiting for this slot, since a newer one will take it over.
-  var rest = @blocked.members()
-  while rest.next() is some(waiter) {
-    decreases rest.work_left()
-    invariant every each: Slot {
-      if rest.has(each) { (old @blocked).has(each) }
-    }
-
-    invariant every each: Slot {
-      @blocked.has(each) == ((old @blocked).has(each) and not @blockers[each].is_empty())
-    }
-
-    invariant every each: Slot {
-      every other: Slot {
-        @blockers[each].has(other)
-          == ((old @blockers)[each].has(other)
-            and (other != slot or rest.has(each) or not (old @blocked).has(each)))
-      }
-    }
-
-    @blockers[waiter].remove(slot)
-    if @blockers[waiter].is_empty() { @blocked.remove(waiter) }
-  }
-
+  stop_waiting(edit @blocked, edit @blockers, set => set.without_slot(slot))
   @jobs[slot].command
 }
 

@@ -62,7 +62,7 @@ fn Queue.end_and_drop(edit self, first: Slot, end: End) {
   @blocked = @blocked.without(to_end)
   @issued = @issued.without(to_end)
   @parked = @parked.without(to_end)
-  stop_waiting(edit @blocked, edit @blockers, to_end)
+  stop_waiting(edit @blocked, edit @blockers, set => set.without(to_end))
 
   prove every each: Slot {
     if (old @pending).has(each) and @ended.has(each) {
@@ -75,17 +75,20 @@ inline fn end_at(slot: Slot, first: Slot, end: End) -> End {
   if slot == first { end } else { :dropped }
 }
 
-// Has each blocked command stop waiting for those in `gone`.
-fn stop_waiting(edit blocked: SlotSet, edit blockers: [SlotSet; capacity], gone: SlotSet) {
+// Has each blocked command stop waiting for those that have gone. `remaining` returns a set of
+// blockers without them. It's a function because `complete` is slower if it has to pass a set.
+inline fn stop_waiting(
+  edit blocked: SlotSet,
+  edit blockers: [SlotSet; capacity],
+  remaining: pure fn(SlotSet) -> SlotSet,
+) {
   claim every slot: Slot {
     blocked.has(slot) == ((old blocked).has(slot) and not blockers[slot].is_empty())
   }
 
   claim every slot: Slot {
-    every other: Slot {
-      blockers[slot].has(other)
-        == ((old blockers)[slot].has(other) and not (gone.has(other) and (old blocked).has(slot)))
-    }
+    before = (old blockers)[slot]
+    blockers[slot] == if (old blocked).has(slot) { remaining(before) } else { before }
   }
 
   var rest = blocked.members()
@@ -101,14 +104,12 @@ fn stop_waiting(edit blocked: SlotSet, edit blockers: [SlotSet; capacity], gone:
     }
 
     invariant every each: Slot {
-      every other: Slot {
-        blockers[each].has(other)
-          == ((old blockers)[each].has(other)
-            and (not gone.has(other) or rest.has(each) or not (old blocked).has(each)))
-      }
+      before = (old blockers)[each]
+      is_done = (old blocked).has(each) and not rest.has(each)
+      blockers[each] == if is_done { remaining(before) } else { before }
     }
 
-    blockers[waiter] = blockers[waiter].without(gone)
+    blockers[waiter] = remaining(blockers[waiter])
     if blockers[waiter].is_empty() { blocked.remove(waiter) }
   }
 }

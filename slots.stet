@@ -70,6 +70,14 @@ pub inline fn SlotSet.without(self, other: SlotSet) -> SlotSet {
   rest
 }
 
+pub inline fn SlotSet.without_slot(self, slot: Slot) -> SlotSet {
+  claim every other: Slot { result.has(other) == (other != slot and @has(other)) }
+
+  var rest = self
+  rest.remove(slot)
+  rest
+}
+
 pub inline fn SlotSet.filter(self, keep: pure fn(Slot) -> Bool) -> SlotSet {
   claim every slot: Slot { result.has(slot) == (@has(slot) and keep(slot)) }
 

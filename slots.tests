@@ -29,6 +29,11 @@ test "a set has what was added and not removed" (added: List<Slot>, removed: Lis
   expect set_of(added).filter(slot => not removed.has(slot)) == set
 }
 
+test "leaving out one slot is like leaving out a set of it" (members: List<Slot>, other: Slot) {
+  set = set_of(members)
+  for slot in members + [other] { expect set.without_slot(slot) == set.without(set_of([slot])) }
+}
+
 test "the first absent slot is found in every word" {
   var set = SlotSet()
   for slot in 0..capacity {
