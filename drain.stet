@@ -167,53 +167,10 @@ export fn Queue.issue_next(edit self) -> Job? {
     any job in @history.issued { @history.is_on_device(job.ticket) }
   }
 
-  // The oldest command in flight has nothing to wait for.
-  spec first = @oldest(@in_flight())
-  prove if first is some(each) { @issued.has(each) or @may_issue(each) }
+  proof oldest_in_flight_can_go(self)
+  slot = try @first_in_turn(@ready())
 
-  ready = @in_flight().without(@issued).without(@blocked)
-  prove every each: Slot { ready.has(each) == @may_issue(each) }
-
-  slot = try @first_in_turn(ready)
-  prove @may_issue(slot)
-
-  // Of two writes to one block, the later waits for the earlier.
-  prove every other: Slot {
-    if other != slot and @pending.has(other) { @jobs[other].ticket != @jobs[slot].ticket }
-  }
-
-  // This one waits for none, and none that the device holds waits for it.
-  prove every other: Slot {
-    not @waits_for(slot, other) and not (@issued.has(other) and @waits_for(other, slot))
-  }
-
-  // All that it depends on have finished, and none of them has ended in a way that would drop it.
-  spec job = @jobs[slot]
-  prove every earlier in @history.accepted {
-    if earlier.job.ticket < job.ticket and job.command.must_follow(earlier.job.command) {
-      @history.has_finished(earlier.job.ticket)
-    }
-  }
-
-  prove every ending in @history.ended {
-    if job.command.kind is :flush
-        and ending.job.command.kind is :write
-        and ending.job.ticket < job.ticket {
-      ending.end is :cancelled or ending.came_before(job)
-    }
-  }
-
-  prove every earlier in @history.accepted {
-    every ending in @history.ended {
-      if ending.job.ticket == earlier.job.ticket { ending.job == earlier.job }
-    }
-  }
-
-  // No command that depends on it has been issued.
-  prove every later in @history.issued {
-    not (job.ticket < later.ticket and later.command.must_follow(job.command))
-  }
-
+  proof issue_keeps_order(self, slot)
   @issued.add(slot)
   @history.record_issue(@jobs[slot])
   @jobs[slot]

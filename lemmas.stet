@@ -1,6 +1,61 @@
-// Why `Queue.end` keeps the rules about dropping. None of this is built.
+// Why `issue_next` keeps the rules about order, and `end_and_drop` those about dropping. None of
+// this is built.
 
 part of drain
+
+// The oldest command in flight has nothing to wait for, so there's no deadlock.
+proof fn oldest_in_flight_can_go(queue: Queue) {
+  claim if (any slot: Slot { queue.is_in_flight(slot) }) {
+    any slot: Slot { queue.issued.has(slot) or queue.may_issue(slot) }
+  }
+
+  first = queue.oldest(queue.in_flight())
+  prove if first is some(slot) { queue.issued.has(slot) or queue.may_issue(slot) }
+}
+
+// A command that may start can be issued without passing any that it has to follow.
+proof fn issue_keeps_order(queue: Queue, slot: Slot) {
+  require queue.may_issue(slot)
+
+  spec job = queue.jobs[slot]
+
+  // Of two writes to one block, the later waits for the earlier.
+  claim every other: Slot {
+    if other != slot and queue.pending.has(other) { queue.jobs[other].ticket != job.ticket }
+  }
+
+  // This one waits for none, and none that the device holds waits for it.
+  claim every other: Slot {
+    not queue.waits_for(slot, other)
+      and not (queue.issued.has(other) and queue.waits_for(other, slot))
+  }
+
+  // All that it depends on have finished, and none of them has ended in a way that would drop it.
+  claim every earlier in queue.history.accepted {
+    if earlier.job.ticket < job.ticket and job.command.must_follow(earlier.job.command) {
+      queue.history.has_finished(earlier.job.ticket)
+    }
+  }
+
+  claim every ending in queue.history.ended {
+    if job.command.kind is :flush
+        and ending.job.command.kind is :write
+        and ending.job.ticket < job.ticket {
+      ending.end is :cancelled or ending.came_before(job)
+    }
+  }
+
+  claim every earlier in queue.history.accepted {
+    every ending in queue.history.ended {
+      if ending.job.ticket == earlier.job.ticket { ending.job == earlier.job }
+    }
+  }
+
+  // No command that depends on it has been issued.
+  claim every later in queue.history.issued {
+    not (job.ticket < later.ticket and later.command.must_follow(job.command))
+  }
+}
 
 // The table and the history agree on which commands an end drops.
 proof fn drops_agree(queue: Queue, first: Slot, end: End) {

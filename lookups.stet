@@ -6,6 +6,13 @@ inline fn Queue.is_frozen(self) -> Bool { @deadline is not none }
 
 inline fn Queue.in_flight(self) -> SlotSet { @pending.without(@parked) }
 
+// The commands that may start now.
+inline fn Queue.ready(self) -> SlotSet {
+  claim every slot: Slot { result.has(slot) == @may_issue(slot) }
+
+  @in_flight().without(@issued).without(@blocked)
+}
+
 // A slot only remembers its latest ticket, so an older one that's made up looks like a finished
 // command's.
 inline fn Queue.could_have_given(self, ticket: Ticket) -> Bool {
