@@ -30,29 +30,53 @@ fn number_for(version: Version, slot_count: Capacity) -> u32 {
 // because a table from before there were stamps begins with slot 0's ticket, which is even.
 const stamp_word = u64(layout_number) * 0x1_0000_0000 + 0xd7a1_5eb3
 
+// The compiler moves fields whose size is a multiple of 64 bytes ahead of the rest, so a shorter
+// stamp wouldn't stay first.
+const stamp_word_count = 8
+
 // What a table begins with. It has to be at the very start in every build, so that setting up a
-// table always overwrites an earlier image's stamp. It has eight words because the compiler moves
-// fields whose size is a multiple of 64 bytes ahead of the rest.
-pub type Stamp { words: [u64; 8] }
+// table always overwrites an earlier image's stamp.
+pub type Stamp { words: [u64; stamp_word_count] }
   // No code can give a table another build's stamp, or spoil its own.
   claim every word in @words { word == stamp_word }
 
-pub inline fn Stamp.new() -> Stamp { Stamp { words: [stamp_word; 8] } }
+pub inline fn Stamp.new() -> Stamp { Stamp { words: [stamp_word; stamp_word_count] } }
 
-const stamp_size = 64
+// These sizes are in bytes.
+const word_size = 8
+const stamp_size = stamp_word_count * word_size
+const job_size = 5 * word_size  // Its ticket, and a word for each of its command's four fields.
+const end_size = 1
+const set_size = capacity / 8  // A bit for each slot.
+const proof_only_size = 1
 
-// A Queue's size in bytes, which is C's `sizeof(drain_Queue)`. Stet can't ask for a type's size, so
-// this adds up the fields, and hosts/c/take_over.c tests the sum.
-const table_size =
-  (stamp_size + capacity * slot_size + set_count * set_size + tail_size).round_up(size_step)
+// Stet can't ask for a type's size, so this has each of Queue's fields, in the order of queue.stet.
+const field_sizes = [
+  stamp_size,                  // stamp
+  capacity * job_size,         // jobs
+  set_size,                    // ended
+  capacity * end_size,         // ends
+  capacity * word_size,        // causes
+  set_size,                    // pending
+  set_size,                    // writes
+  capacity * set_size,         // blockers
+  capacity * set_size,         // named_blockers
+  set_size,                    // blocked
+  set_size,                    // issued
+  set_size,                    // parked
+  set_size,                    // urgent
+  2 * word_size,               // deadline, and whether there is one
+  word_size,                   // accepted_count
+  capacity * proof_only_size,  // named
+  word_size,                   // history, with its padding
+]
 
-// The compiler pads the table to a multiple of 64 bytes if that's just what a SlotSet takes.
-const size_step = if set_size == 64 { 64 } else { 8 }
+// With 512 slots a SlotSet takes exactly 64 bytes, and the compiler then pads the table to a
+// multiple of 64. No other capacity is known to get more padding than the list has.
+const is_padded = capacity == 512
 
-const set_size = capacity / 8
-const slot_size = 40 + 1 + 8 + 1    // One item each of `jobs`, `ends`, `causes` and `named`.
-const set_count = 2 * capacity + 7  // Two sets of blockers for each slot, and seven other SlotSets.
-const tail_size = 16 + 8 + 8        // `deadline`, `accepted_count`, and `history` with its padding.
+// This is C's `sizeof(drain_Queue)`, which hosts/c/take_over.c tests.
+const table_size = if is_padded { field_sizes.sum().round_up(64) } else { field_sizes.sum() }
 
 // Says whether a table that a build with this one's layout number set up begins here, and fits in
 // this size. The new image asks after the swap, before any other call. The memory may hold
@@ -65,10 +89,8 @@ export fn can_take_over(table: [u8]) -> Bool {
   claim never allocates
   claim never frees
 
+  // A yes needs a whole table's size, so the new image never uses bytes that weren't handed over.
   claim result == (table.size >= table_size and begins_a_table(table))
-
-  // The new image never goes on to use bytes that weren't handed over.
-  claim if result { table.size >= table_size }
 
   // Memory that's been cleared or erased never passes for a table.
   claim if result {
@@ -83,8 +105,8 @@ export fn can_take_over(table: [u8]) -> Bool {
   if table.size < table_size { return false }
 
   // An address inside the stamp finds too few of its words.
-  for word in 0..stamp_size / 8 {
-    if table.load_le64(8 * word) != stamp_word { return false }
+  for word in 0..stamp_word_count {
+    if table.load_le64(word * word_size) != stamp_word { return false }
   }
 
   // One in what's left of an earlier table's stamp finds too many, where slot 0's ticket should be.

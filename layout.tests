@@ -7,7 +7,7 @@ expect layout_number % version_step == capacity
 // The bytes of a whole table whose stamp is made of `word`, and whose slot 0 has this ticket.
 fn table_with(word: u64 = stamp_word, ticket: u64 = 0) -> List<u8> {
   var table = List<u8>()
-  for _ in 0..stamp_size / 8 { table.put_le64(word) }
+  for _ in 0..stamp_word_count { table.put_le64(word) }
   table.put_le64(ticket)
   table.grow_to(table_size, 0)
   table

@@ -45,6 +45,7 @@ test/layout.sh
 # The declarations stay, and the bytes mean something else.
 expect_caught slots.stet 's|(slot % 64) }|(63 - slot % 64) }|; s|trailing_zeros|leading_zeros|
   s|@word &= @word - 1|@word \&= ~bit(slot)|'
+expect_caught layout.stet 's/^const stamp_word_count = .*/& * 2/'
 expect_caught drain.stet 's/if now > deadline/if now >= deadline/'
 expect_caught dropping.stet 's/@causes\[slot\] = cause/@causes[slot] = @jobs[slot].ticket/'
 expect_caught lookups.stet 's/candidates.intersection(@urgent)/candidates.without(@urgent)/'

@@ -3,4 +3,4 @@
 # as when hosts/c/trace.c changes or a type is renamed. Say in the commit how you know.
 1 3973094361
 2 1392299748
-3 2771637687
+3 117015293
