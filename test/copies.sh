@@ -35,3 +35,6 @@ build() (
   cc -O2 -Wall -Wextra -Werror -iquote dist hosts/c/$caller.c dist/drain_rt.c dist/libdrain.a \
     -o $caller
 )
+
+# checksum FILE
+checksum() { cksum < "$1" | cut -d ' ' -f 1; }

@@ -21,9 +21,13 @@ for type in Queue Stamp Job Command SlotSet; do
 done >> layout.txt
 
 version=$(sed -n 's/^const layout_version = //p' 256/layout.stet)
-found="$version $(cksum < layout.txt | cut -d ' ' -f 1)"
-if ! recorded=$(grep "^$version " "$project/test/layouts.txt"); then
-  echo "layout version $version is new, so add this line to test/layouts.txt: $found"
+found=$(checksum layout.txt)
+recorded=$(awk -v version=$version '$1 == version { print $2 }' "$project/test/layouts.txt")
+if [ -z "$recorded" ]; then
+  build 256 image
+  256/image park parked
+  line="$version $found $(256/image number) $(checksum parked)"
+  echo "layout version $version is new, so add this line to test/layouts.txt: $line"
   exit 1
 elif [ "$found" != "$recorded" ]; then
   echo "the table's layout has changed, so add 1 to layout_version in layout.stet"

@@ -42,12 +42,13 @@ for name in same updated; do
   $name/image release urgent_$name
 done
 
-# Builds with this number are already in use, and this is the checksum of the table that they park.
-# This build parks the same bytes and takes them over, so each can take over from the other.
-# A new layout version needs a new number and checksum here.
-expect 3000256 old/image number
+# This build has the number of those that are already in use. It parks the same bytes as they do and
+# takes them over, so each can take over from the other.
+tail -n 1 "$project/test/layouts.txt" > record.txt
+read -r _ _ recorded_number recorded_checksum < record.txt
+expect "$recorded_number" old/image number
 old/image park released
-expect "4027233815 65536" cksum < released
+expect "$recorded_checksum" checksum released
 expect yes old/image ask released
 old/image resume released
 
