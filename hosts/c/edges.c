@@ -4,10 +4,10 @@
 #include <assert.h>
 #include <string.h>
 
+#include "calls.h"
 #include "drain.h"
 
 static drain_Queue queue, before;
-static const drain_U64Slice no_dependencies = {0};
 
 // A refused call has to leave every byte of the table alone.
 #define ASSERT_REFUSED(type, call, reason)                 \
@@ -25,28 +25,9 @@ static void boot(void) {
   drain_Queue_new(&queue);
 }
 
-static uint64_t accepted(drain_U64OrRefusal result) {
-  assert(result.kind == drain_U64OrRefusal_ok);
-  return result.ok;
-}
-
 static uint64_t write_blocks(uint64_t first_block, uint32_t block_count) {
   return accepted(drain_Queue_submit_write(&queue, 0, first_block, block_count, no_dependencies));
 }
-
-static drain_Command issue(uint64_t ticket) {
-  drain_JobOrNone next = drain_Queue_issue_next(&queue);
-  assert(next.is_some && next.value.ticket == ticket);
-  return next.value.command;
-}
-
-static drain_Command complete(uint64_t ticket) {
-  drain_CommandOrRefusal done = drain_Queue_complete(&queue, ticket);
-  assert(done.kind == drain_CommandOrRefusal_ok);
-  return done.ok;
-}
-
-static void assert_nothing_to_issue(void) { assert(!drain_Queue_issue_next(&queue).is_some); }
 
 static void assert_same(drain_Command a, drain_Command b) {
   assert(a.kind == b.kind && a.tag == b.tag);
@@ -61,7 +42,7 @@ static void wide_values_come_back_whole(void) {
                         .block_count = UINT32_MAX};
   uint64_t ticket = accepted(drain_Queue_submit_read(&queue, read.tag, read.first_block,
                                                      read.block_count, no_dependencies));
-  assert_same(issue(ticket), read);
+  assert_same(assert_issues_ticket(&queue, ticket), read);
 
   uint64_t deadline = UINT64_MAX - 1;
   assert(drain_Queue_freeze(&queue, deadline).kind == drain_NothingOrRefusal_ok);
@@ -75,7 +56,7 @@ static void wide_values_come_back_whole(void) {
   assert(!drain_Queue_next_stuck(&queue, deadline + 1, 1ull << 32).is_some);
 
   ASSERT_REFUSED(Command, drain_Queue_complete(&queue, ticket + (1ull << 32)), not_issued);
-  assert_same(complete(ticket), read);
+  assert_same(complete(&queue, ticket), read);
 }
 
 static void assert_collects(uint64_t ticket, drain_Command command, drain_End end, uint64_t cause) {
@@ -95,7 +76,7 @@ static void ended_commands_come_back_whole(void) {
   uint64_t failed = write_blocks(write.first_block, write.block_count);
   uint64_t cancelled = write_blocks(write.first_block, write.block_count);
   uint64_t dropped = accepted(drain_Queue_submit_flush(&queue, flush.tag, no_dependencies));
-  issue(failed);
+  assert_issues_ticket(&queue, failed);
 
   ASSERT_REFUSED(Nothing, drain_Queue_fail(&queue, failed + (1ull << 32)), not_issued);
   ASSERT_REFUSED(Nothing, drain_Queue_fail(&queue, cancelled), not_issued);
@@ -125,12 +106,12 @@ static void writes_are_ordered_on_all_64_bits(void) {
   uint64_t last = write_blocks(UINT64_MAX, 1);
   uint64_t same_low_bits = write_blocks(UINT32_MAX, 1);
   uint64_t first = write_blocks(0, 1);
-  issue(longest);
-  issue(same_low_bits);
-  issue(first);
-  assert_nothing_to_issue();
-  complete(longest);
-  issue(last);
+  assert_issues_ticket(&queue, longest);
+  assert_issues_ticket(&queue, same_low_bits);
+  assert_issues_ticket(&queue, first);
+  assert_nothing_to_issue(&queue);
+  complete(&queue, longest);
+  assert_issues_ticket(&queue, last);
 }
 
 static void a_command_waits_for_all_that_it_names(void) {
@@ -140,7 +121,7 @@ static void a_command_waits_for_all_that_it_names(void) {
     uint64_t reads[READS];
     for (int i = 0; i < READS; i++) {
       reads[i] = accepted(drain_Queue_submit_read(&queue, i, 0, 1, no_dependencies));
-      issue(reads[i]);
+      assert_issues_ticket(&queue, reads[i]);
     }
 
     // The queue mustn't keep a pointer to the list.
@@ -150,12 +131,12 @@ static void a_command_waits_for_all_that_it_names(void) {
     memset(after, 0, sizeof after);
 
     for (int i = 0; i < READS; i++) {
-      if (i != last) complete(reads[i]);
+      if (i != last) complete(&queue, reads[i]);
     }
 
-    assert_nothing_to_issue();
-    complete(reads[last]);
-    issue(flush);
+    assert_nothing_to_issue(&queue);
+    complete(&queue, reads[last]);
+    assert_issues_ticket(&queue, flush);
   }
 }
 
@@ -176,18 +157,18 @@ static void a_command_in_any_slot_can_be_hurried(void) {
     hurry(writes[urgent]);
     assert(memcmp(&before, &queue, sizeof queue) == 0);
 
-    issue(writes[urgent]);
+    assert_issues_ticket(&queue, writes[urgent]);
     ASSERT_REFUSED(Nothing, drain_Queue_hurry(&queue, writes[urgent]), on_device);
-    complete(writes[urgent]);
+    complete(&queue, writes[urgent]);
 
     // The table has one free slot, so this takes the urgent command's.
     uint64_t newest = write_blocks(urgent, 1);
     ASSERT_REFUSED(Nothing, drain_Queue_hurry(&queue, writes[urgent]), not_waiting);
     for (int i = 0; i < drain_capacity; i++) {
-      if (i != urgent) issue(writes[i]);
+      if (i != urgent) assert_issues_ticket(&queue, writes[i]);
     }
 
-    issue(newest);
+    assert_issues_ticket(&queue, newest);
   }
 }
 

@@ -8,6 +8,7 @@
 #include <sys/mman.h>
 #include <unistd.h>
 
+#include "calls.h"
 #include "drain.h"
 #include "parked_writes.h"
 
@@ -27,7 +28,7 @@ static void take_over(drain_Queue *queue, const drain_Queue *handed_over) {
   memcpy(queue, handed_over, sizeof *queue);
   assert(drain_can_take_over((drain_Bytes){(const uint8_t *)queue, sizeof *queue}));
   assert(drain_Queue_status(queue, 0) == drain_Status_drained);
-  assert(!drain_Queue_issue_next(queue).is_some);
+  assert_nothing_to_issue(queue);
 }
 
 // Takes over the table that `park` left, and runs its writes.
@@ -42,7 +43,7 @@ static void rescue(drain_Queue *queue) {
   drain_Queue_new(queue);
   uint64_t hung = accepted(drain_Queue_submit_write(queue, 1, 0, 8, no_dependencies));
   uint64_t flush = accepted(drain_Queue_submit_flush(queue, 2, no_dependencies));
-  issue(queue, 1);
+  assert_issues_write(queue, 1, 0);
 
   assert(drain_Queue_freeze(queue, 500).kind == drain_NothingOrRefusal_ok);
   accepted(drain_Queue_submit_read(queue, 3, 0, 8, (drain_U64Slice){&hung, 1}));
@@ -74,8 +75,10 @@ static void collect(const drain_Queue *handed_over) {
   assert(drain_Queue_status(&queue, 501) == drain_Status_drained);
 
   assert(drain_Queue_resume(&queue).kind == drain_NothingOrRefusal_ok);
-  complete(&queue, issue(&queue, 4));
-  assert(!drain_Queue_issue_next(&queue).is_some);
+  uint64_t write = assert_issues_write(&queue, 4, 0);
+  assert_nothing_to_issue(&queue);
+  complete(&queue, write);
+  assert_nothing_to_issue(&queue);
 }
 
 // Sets up a table, freezes it and fills it with parked writes, and then a read that it hurries.
@@ -97,11 +100,10 @@ static void release(const drain_Queue *handed_over) {
   take_over(&queue, handed_over);
   assert(drain_Queue_resume(&queue).kind == drain_NothingOrRefusal_ok);
   for (uint64_t turn = 0; turn < drain_capacity; turn++) {
-    drain_JobOrNone next = drain_Queue_issue_next(&queue);
-    assert(next.is_some && next.value.command.tag == (turn == 0 ? drain_capacity : turn));
+    assert(issue_next(&queue).command.tag == (turn == 0 ? drain_capacity : turn));
   }
 
-  assert(!drain_Queue_issue_next(&queue).is_some);
+  assert_nothing_to_issue(&queue);
 }
 
 int main(int count, char **words) {

@@ -8,6 +8,7 @@
 #include <sys/mman.h>
 #include <unistd.h>
 
+#include "calls.h"
 #include "drain.h"
 #include "parked_writes.h"
 
@@ -36,7 +37,8 @@ static bool ask_in_place(const void *memory, size_t size) {
   return drain_can_take_over((drain_Bytes){memory, size});
 }
 
-static void expect_a_yes_only_at_the_table(void) {
+// Asks about each address within 63 bytes of `kept.table`, of which only its own may get a yes.
+static void check_addresses_around_kept_table(void) {
   memcpy(&kept_copy, &kept, sizeof kept);
   uint8_t *start = (uint8_t *)&kept + sizeof kept.before;
   for (int offset = -63; offset <= 63; offset++) {
@@ -46,16 +48,16 @@ static void expect_a_yes_only_at_the_table(void) {
   assert(memcmp(&kept_copy, &kept, sizeof kept) == 0);
 }
 
-static void expect_a_yes_only_at_its_own_address(const drain_Queue *table) {
+// Copies the table to read-only memory, and then to `kept` to try the addresses around it too.
+static void check_that_copies_get_a_yes(const drain_Queue *table) {
   assert(ask(table, sizeof *table));
   memset(&kept, 0, sizeof kept);
   memcpy(&kept.table, table, sizeof *table);
-  expect_a_yes_only_at_the_table();
+  check_addresses_around_kept_table();
 }
 
 static void submit_write(uint64_t tag) {
-  drain_U64OrRefusal result = drain_Queue_submit_write(&queue, tag, tag % 64, 8, no_dependencies);
-  assert(result.kind == drain_U64OrRefusal_ok);
+  accepted(drain_Queue_submit_write(&queue, tag, tag % 64, 8, no_dependencies));
 }
 
 static void memory_with_no_table_gets_a_no(void) {
@@ -76,31 +78,29 @@ static void memory_with_no_table_gets_a_no(void) {
 
 static void a_table_gets_a_yes_in_every_state(void) {
   drain_Queue_new(&queue);
-  expect_a_yes_only_at_its_own_address(&queue);
+  check_that_copies_get_a_yes(&queue);
 
   for (int tag = 0; tag < drain_capacity; tag++) submit_write(tag);
   assert(drain_Queue_submit_flush(&queue, 0, no_dependencies).failed == drain_Refusal_full);
-  expect_a_yes_only_at_its_own_address(&queue);
+  check_that_copies_get_a_yes(&queue);
 
   assert(drain_Queue_freeze(&queue, 500).kind == drain_NothingOrRefusal_ok);
   assert(drain_Queue_status(&queue, 501) == drain_Status_stalled);
-  expect_a_yes_only_at_its_own_address(&queue);
+  check_that_copies_get_a_yes(&queue);
 
   assert(drain_Queue_resume(&queue).kind == drain_NothingOrRefusal_ok);
   for (int done = 0; done < 100000; done++) {
-    drain_JobOrNone next = drain_Queue_issue_next(&queue);
-    assert(next.is_some);
-    assert(drain_Queue_complete(&queue, next.value.ticket).kind == drain_CommandOrRefusal_ok);
+    complete(&queue, issue_next(&queue).ticket);
     submit_write(drain_capacity + done);
   }
 
-  expect_a_yes_only_at_its_own_address(&queue);
+  check_that_copies_get_a_yes(&queue);
 }
 
 static void a_nearby_address_gets_a_no(void) {
   memset(&kept, 0, sizeof kept);
   park(&kept.table);
-  expect_a_yes_only_at_the_table();
+  check_addresses_around_kept_table();
   go_on(&kept.table);
 }
 
@@ -110,7 +110,7 @@ static void an_earlier_tables_address_gets_a_no(void) {
     memset(&kept, 0, sizeof kept);
     drain_Queue_new((drain_Queue *)(kept.before + sizeof kept.before - gap));
     park(&kept.table);
-    expect_a_yes_only_at_the_table();
+    check_addresses_around_kept_table();
     go_on(&kept.table);
   }
 }
