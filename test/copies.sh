@@ -1,16 +1,17 @@
-# Helpers for the scripts that compare builds of the library. They work in a temporary folder.
+# Helpers for the scripts that build or edit copies of the project. They work in a temporary folder.
 
 project=$PWD
 work=$(mktemp -d)
 trap 'rm -rf "$work"' EXIT
 cd "$work"
 
-# copy_source FOLDER CAPACITY
-copy_source() {
-  mkdir "$1"
-  (cd "$project" && cp -r ./*.stet hosts proofs "$work/$1")
+# copy_project FOLDER [CAPACITY]
+copy_project() {
+  mkdir "$work/$1"
+  (cd "$project" && cp -r ./*.stet ./*.tests README.md hosts proofs test tests "$work/$1")
+  [ $# -gt 1 ] || return 0
   sed "s/^export const capacity = .*/export const capacity = $2/" "$project/slots.stet" \
-    > "$1/slots.stet"
+    > "$work/$1/slots.stet"
 }
 
 # edit FILE SED_SCRIPT, which has to change something.
@@ -38,3 +39,16 @@ build() (
 
 # checksum FILE
 checksum() { cksum < "$1" | cut -d ' ' -f 1; }
+
+# expect_failure PATTERN COMMAND... runs a command in a copy's folder. It has to fail, and to print
+# something that matches the pattern, which is then in log.txt.
+expect_failure() {
+  pattern=$1
+  shift
+  if "$@" > log.txt 2>&1 || ! grep -E -q "$pattern" log.txt; then
+    cat log.txt
+    echo "expected $* to fail with: $pattern"
+    diff "$project" . | grep '^[<>]'
+    exit 1
+  fi
+}

@@ -6,7 +6,7 @@ set -eu
 
 # The compiler orders the fields differently when a set of slots takes 24, 32 or 64 bytes.
 for capacity in 192 256 512; do
-  copy_source $capacity $capacity
+  copy_project $capacity $capacity
   build $capacity trace
   $capacity/trace
 done > layout.txt

@@ -7,25 +7,15 @@ set -eu
 start() {
   cd "$work"
   rm -rf copy
-  copy_source copy 256
-  cp -r "$project/test" copy
+  copy_project copy 256
   cd copy
-}
-
-expect_failure() {
-  if test/layout.sh > log.txt 2>&1 || ! grep -q "$1" log.txt; then
-    cat log.txt
-    diff "$project" . | grep '^[<>]'
-    echo "after that edit, expected test/layout.sh to say: $1"
-    exit 1
-  fi
 }
 
 # expect_caught FILE SED_SCRIPT
 expect_caught() {
   start
   edit "$1" "$2"
-  expect_failure "add 1 to layout_version"
+  expect_failure "add 1 to layout_version" test/layout.sh
 }
 
 # Two fields, or two cases, change places.
@@ -38,7 +28,7 @@ expect_caught command.stet 's/^\(pub type Kind =\) \([a-z]*\) | \([a-z]*\)/\1 \3
 # A new number, with its fingerprint on record, mends that.
 version=$(sed -n 's/^const layout_version = //p' layout.stet)
 edit layout.stet "s/^const layout_version = .*/const layout_version = $((version + 1))/"
-expect_failure "add this line"
+expect_failure "add this line" test/layout.sh
 sed 's/.*: //' log.txt >> test/layouts.txt
 test/layout.sh
 
@@ -57,7 +47,7 @@ expect_caught command.stet 's/block_count: u32 = 0 }/block_count: u32 = 0, drive
 start
 edit command.stet 's/^pub type Kind = .*/& | trim/'
 edit accepting.stet 's/^    :flush => @writes/    :flush | :trim => @writes/'
-expect_failure "add 1 to layout_version"
+expect_failure "add 1 to layout_version" test/layout.sh
 
 # A comment, a call that only reads and a field's new name all keep the number.
 start

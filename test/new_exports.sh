@@ -2,25 +2,12 @@
 # Adds harmful exports to a copy of the library, to see that the rules bind code that isn't written
 # yet. A rule that's only claimed call by call would let these through.
 set -eu
+. test/copies.sh
 
-project=$PWD
-copy=$(mktemp -d)
-trap 'rm -rf "$copy"' EXIT
-cp ./*.stet "$copy"
-cd "$copy"
+copy_project copy
+cd copy
 
 add() { { cat "$project/drain.stet"; printf '\n%b\n' "$1"; } > drain.stet; }
-
-# Runs a command, which has to fail and print something that matches the pattern.
-expect_failure() {
-  pattern=$1
-  shift
-  if "$@" > log.txt 2>&1 || ! grep -E -q "$pattern" log.txt; then
-    cat log.txt
-    echo "expected $* to fail with: $pattern"
-    exit 1
-  fi
-}
 
 # The prover has to blame a claim that this function breaks, and not an error in it.
 expect_unproved() {
@@ -30,7 +17,7 @@ expect_unproved() {
 
 add 'export fn Queue.is_idle(self) -> Bool { @issued.is_empty() }'
 stet prove drain.stet > /dev/null
-"$project/test/header.sh"
+test/header.sh
 
 add 'export fn Queue.issue_again(edit self) { @issued = SlotSet() }'
 expect_unproved Queue.issue_again
@@ -50,22 +37,22 @@ add 'export fn Queue.forge(edit self, ticket: Ticket) { @history.record_completi
 expect_failure "breaks a .claim never uses History.record_completion" stet check drain.stet
 
 add 'export fn Queue.reset(edit self) { self = Queue() }'
-expect_failure "drain_Queue_reset has to claim continues" "$project/test/header.sh"
+expect_failure "drain_Queue_reset has to claim continues" test/header.sh
 
 add 'export fn Queue.abort(edit self) fails Refusal { @resume() }'
-expect_failure "drain_Queue_abort has to claim keeps_freeze" "$project/test/header.sh"
+expect_failure "drain_Queue_abort has to claim keeps_freeze" test/header.sh
 
 # These keep every rule about the table, but lose a job, or call one done that the device still has.
 usual_claims='  claim @continues(old self)\n  claim @keeps_freeze(old self)\n'
 
 add "export fn Queue.skip(edit self) {\n$usual_claims\n  _ = @issue_next()\n}"
-expect_failure "drain_Queue_skip has to claim leaves_device_alone" "$project/test/header.sh"
+expect_failure "drain_Queue_skip has to claim leaves_device_alone" test/header.sh
 
 add "export fn Queue.time_out(edit self, ticket: Ticket) fails Refusal {
 $usual_claims
   _ = @complete(ticket)
 }"
-expect_failure "drain_Queue_time_out has to claim leaves_device_alone" "$project/test/header.sh"
+expect_failure "drain_Queue_time_out has to claim leaves_device_alone" test/header.sh
 
 # These drop a command that nobody cancelled, or leave a host without its answer.
 add 'export fn Queue.evict(edit self, slot: Slot) { @end_and_drop(slot, :cancelled) }'
@@ -79,7 +66,7 @@ $usual_claims  claim @leaves_device_alone(old self)
 
   _ = @collect()
 }"
-expect_failure "drain_Queue_tidy has to claim leaves_ends_alone" "$project/test/header.sh"
+expect_failure "drain_Queue_tidy has to claim leaves_ends_alone" test/header.sh
 
 # These make a command urgent that nobody hurried, or undo a hurry.
 add 'export fn Queue.favor(edit self, slot: Slot) { @urgent.add(slot) }'

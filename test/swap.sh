@@ -11,13 +11,13 @@ expect() {
   [ "$answer" = "$expected" ] || { echo "$* said $answer, and not $expected"; exit 1; }
 }
 
-copy_source old 256
+copy_project old 256
 build old image release --no-tests
 
-copy_source same 256
-copy_source smaller 192
-copy_source larger 320
-copy_source updated 256
+copy_project same 256
+copy_project smaller 192
+copy_project larger 320
+copy_project updated 256
 edit updated/queue.stet 's|^  parked: SlotSet|  // This is a new comment.\n&|'
 printf '\nexport fn Queue.is_idle(self) -> Bool { @issued.is_empty() }\n' >> updated/drain.stet
 for name in same smaller larger updated; do build $name image; done
@@ -57,7 +57,7 @@ for name in smaller old larger; do $name/image number; done | sort -u > numbers.
 expect 3 grep -c -v -x 0 numbers.txt
 
 # Each knows how large its own table is. So does one with 512 slots, which the compiler pads.
-copy_source padded 512
+copy_project padded 512
 for name in smaller larger padded; do
   build $name take_over
   $name/take_over
