@@ -12,6 +12,13 @@ fn Queue.is_same_as(self, other: Queue) -> Bool {
       == [other.ended, other.pending, other.writes, other.blocked, other.issued, other.parked]
 }
 
+// Submits reads with the tags from 1 to `count`, and returns their tickets.
+fn Queue.submit_reads(edit self, count: u64) -> List<Ticket> {
+  var tickets = List<Ticket>()
+  for tag in 1..=count { tickets.push(@submit_read(tag, 0, 1)) }
+  tickets
+}
+
 // Issues all that may start, and returns their tags in order.
 fn Queue.issue_all(edit self) -> List<u64> {
   var tags = List<u64>()
@@ -86,12 +93,12 @@ test "a bad range is refused" {
 }
 
 test "a full table refuses commands until one completes" {
-  var queue = Queue(), tickets = List<Ticket>()
-  for tag in 0..capacity { tickets.push(queue.submit_read(u64(tag), 0, 1)) }
+  var queue = Queue()
+  reads = queue.submit_reads(capacity)
   expect queue.submit_read(999, 0, 1) fails :full
-  expect queue.issue_all() == List.filled_by(capacity, tag => u64(tag))
+  expect queue.issue_all() == List.filled_by(capacity, i => u64(i + 1))
 
-  _ = queue.complete(tickets[each(0..capacity)])
+  _ = queue.complete(reads[each(0..capacity)])
   _ = queue.submit_read(999, 0, 1)
   expect queue.issue_all() == [999]
 }
@@ -105,8 +112,8 @@ test "tickets run out and never wrap" {
 }
 
 test "the last ticket fits, even in the highest slot" {
-  var queue = Queue { ..Queue(), accepted_count: max_accepted - capacity }, last: Ticket = 0
-  for tag in 0..capacity { last = queue.submit_read(u64(tag), 0, 1) }
+  var queue = Queue { ..Queue(), accepted_count: max_accepted - capacity }
+  last = queue.submit_reads(capacity)[capacity - 1]
   expect slot_of(last) == capacity - 1
   expect u64.max_value() - last < capacity
 }
@@ -206,8 +213,7 @@ test "a dependency that's only just past the newest ticket is refused" {
 
 test "a made-up ticket from the past is refused until its slot has had a later one" {
   var queue = Queue()
-  made_up = queue.submit_read(1, 0, 1) + 2
-  _ = queue.submit_read(2, 0, 1)
+  made_up = queue.submit_reads(2)[0] + 2
   expect queue.submit_flush(9, [made_up]) fails :unknown_dependency
 
   expect slot_of(queue.submit_read(3, 0, 1)) == slot_of(made_up)
@@ -379,8 +385,8 @@ test "a chain as long as the table is dropped, and keeps its slots until it's co
 }
 
 test "a chain is dropped and collected in order, even if it runs down through the slots" {
-  var queue = Queue(), reads = List<Ticket>(), chain = List<Ticket>()
-  for _ in 0..capacity { reads.push(queue.submit_read(0, 0, 1)) }
+  var queue = Queue(), chain = List<Ticket>()
+  reads = queue.submit_reads(capacity)
   _ = queue.issue_all()
   for tag, read in reads.reversed() {
     _ = queue.complete(read)
@@ -568,13 +574,6 @@ test "a stalled drain is rescued by failing its hung write" {
   }
 
   expect queue.issue_all() == [4]
-}
-
-// Submits reads with the tags from 1 to `count`, and returns their tickets.
-fn Queue.submit_reads(edit self, count: u64) -> List<Ticket> {
-  var tickets = List<Ticket>()
-  for tag in 1..=count { tickets.push(@submit_read(tag, 0, 1)) }
-  tickets
 }
 
 test "an urgent command goes first, and the others oldest first" {
