@@ -1,4 +1,8 @@
+// accepting.tests and dropping.tests have the other subjects, and use this file's helpers.
+
 import ./command { Kind }
+
+// ---- Helpers ----
 
 const deadline: Ticks = 500
 
@@ -44,6 +48,8 @@ fn Queue.stuck(self, now: Ticks) -> List<(u64, Bool)> {
   found
 }
 
+// ---- Issuing and completing ----
+
 test "a command is issued once, and handed back when it completes" {
   var queue = Queue()
   expect queue.issue_next() is none
@@ -85,141 +91,7 @@ test "a completion has to name a command that the device holds" {
   expect queue.complete(second).tag == 2
 }
 
-test "a bad range is refused" {
-  var queue = Queue()
-  expect queue.submit_read(1, 5, 0) fails :bad_range
-  expect queue.submit_read(1, u64.max_value(), 2) fails :bad_range
-  expect queue.is_same_as(Queue())
-}
-
-test "a full table refuses commands until one completes" {
-  var queue = Queue()
-  reads = queue.submit_reads(capacity)
-  expect queue.submit_read(999, 0, 1) fails :full
-  expect queue.issue_all() == List.filled_by(capacity, i => u64(i + 1))
-
-  _ = queue.complete(reads[each(0..capacity)])
-  _ = queue.submit_read(999, 0, 1)
-  expect queue.issue_all() == [999]
-}
-
-test "tickets run out and never wrap" {
-  var queue = Queue { ..Queue(), accepted_count: max_accepted - 1 }
-  last = queue.submit_read(1, 0, 1)
-  expect queue.submit_read(2, 0, 1) fails :out_of_tickets
-  expect queue.issue_all() == [1]
-  expect queue.complete(last).tag == 1
-}
-
-test "the last ticket fits, even in the highest slot" {
-  var queue = Queue { ..Queue(), accepted_count: max_accepted - capacity }
-  last = queue.submit_reads(capacity)[capacity - 1]
-  expect slot_of(last) == capacity - 1
-  expect u64.max_value() - last < capacity
-}
-
-test "overlapping writes go one at a time, in order, and the rest go ahead" {
-  var queue = Queue()
-  first = queue.submit_write(1, 0, 8)
-  second = queue.submit_write(2, 7, 8)
-
-  // This overlaps only the second, which hasn't been issued.
-  _ = queue.submit_write(3, 14, 2)
-  _ = queue.submit_write(4, 16, 8)
-  _ = queue.submit_read(5, 0, 24)
-  expect queue.issue_all() == [1, 4, 5]
-
-  _ = queue.complete(first)
-  expect queue.issue_all() == [2]
-  _ = queue.complete(second)
-  expect queue.issue_all() == [3]
-}
-
-test "a flush waits for all earlier writes, and for nothing else" {
-  var queue = Queue()
-  _ = queue.submit_read(1, 0, 8)
-  writes = [queue.submit_write(2, 0, 8), queue.submit_write(3, 100, 8)]
-  _ = queue.submit_flush(4)
-  _ = queue.submit_write(5, 200, 8)
-  expect queue.issue_all() == [1, 2, 3, 5]
-
-  first_done = each(0, 1)
-  _ = queue.complete(writes[first_done])
-  expect queue.issue_all().is_empty()
-  _ = queue.complete(writes[1 - first_done])
-  expect queue.issue_all() == [4]
-}
-
-test "a whole table of writes to one block keeps its order as slots are reused" {
-  var queue = Queue()
-  for tag in 0..capacity { _ = queue.submit_write(u64(tag), 5, 1) }
-
-  for tag in 0..2 * capacity {
-    job = queue.issue_next() else panic("a write should be ready")
-    expect job.command.tag == u64(tag)
-    expect queue.issue_next() is none
-    _ = queue.complete(job.ticket)
-    _ = queue.submit_write(u64(tag + capacity), 5, 1)
-  }
-}
-
-test "a command waits for those that it names, as well as for its usual ones" {
-  var queue = Queue()
-  write = queue.submit_write(1, 0, 8)
-  read = queue.submit_read(2, 0, 8, [write])
-  _ = queue.submit_write(3, 50, 8, [write, read, write])
-  _ = queue.submit_write(4, 0, 8, [read])
-  expect queue.issue_all() == [1]
-
-  _ = queue.complete(write)
-  expect queue.issue_all() == [2]
-  _ = queue.complete(read)
-  expect queue.issue_all() == [3, 4]
-}
-
-test "a dependency that has completed is met, even if its slot is in use again" {
-  var queue = Queue()
-  done = queue.submit_read(1, 0, 1)
-  expect queue.issue_all() == [1]
-  _ = queue.complete(done)
-
-  _ = queue.submit_read(2, 0, 1, [done])
-  _ = queue.submit_flush(3, [done])
-  expect queue.issue_all() == [2, 3]
-}
-
-test "a command can't depend on itself, on a later one or on ticket 0" {
-  var queue = Queue()
-  first = queue.submit_read(1, 0, 1)
-  before = queue
-
-  own_ticket = first + capacity + 1
-  unknown = each(0, own_ticket, u64.max_value())
-  expect queue.submit_flush(2, [first, unknown]) fails :unknown_dependency
-  expect queue.is_same_as(before)
-  expect queue.submit_flush(2) == own_ticket
-}
-
-test "a dependency that's only just past the newest ticket is refused" {
-  var queue = Queue()
-  write = queue.submit_write(1, 0, 8)
-  expect queue.issue_all() == [1]
-  before = queue
-
-  unknown = write + u64(each(1, capacity - 1, capacity))
-  expect queue.submit_read(2, 0, 8, [unknown]) fails :unknown_dependency
-  expect queue.is_same_as(before)
-}
-
-test "a made-up ticket from the past is refused until its slot has had a later one" {
-  var queue = Queue()
-  made_up = queue.submit_reads(2)[0] + 2
-  expect queue.submit_flush(9, [made_up]) fails :unknown_dependency
-
-  expect slot_of(queue.submit_read(3, 0, 1)) == slot_of(made_up)
-  _ = queue.submit_flush(4, [made_up])
-  expect queue.issue_all() == [1, 2, 3, 4]
-}
+// ---- Freezing and resuming ----
 
 test "a freeze drains what's in flight, in order, and parks the rest" {
   var queue = Queue()
@@ -302,6 +174,8 @@ test "freeze and resume have to alternate" {
   expect queue.is_same_as(before)
 }
 
+// ---- A drain that stalls ----
+
 test "past the deadline, the commands in flight are named, oldest first" {
   var queue = Queue()
   read = queue.submit_read(1, 0, 8)
@@ -327,6 +201,21 @@ test "past the deadline, the commands in flight are named, oldest first" {
   expect queue.stuck(deadline + 1).is_empty()
 }
 
+test "the stuck list goes on from a command that has completed since it was listed" {
+  var queue = Queue()
+  reads = queue.submit_reads(4)
+  expect queue.issue_all() == [1, 2, 3, 4]
+  queue.freeze(deadline)
+  expect queue.next_stuck(deadline + 1, 0)?.job.ticket == reads[0]
+
+  _ = queue.complete(reads[0])
+  queue.fail(reads[1])
+  _ = queue.submit_read(5, 0, 1)
+  expect queue.next_stuck(deadline + 1, reads[0])?.job.ticket == reads[2]
+  expect queue.next_stuck(deadline + 1, reads[2])?.job.ticket == reads[3]
+  expect queue.next_stuck(deadline + 1, reads[3]) is none
+}
+
 test "an aborted update's deadline doesn't carry over" {
   var queue = Queue()
   _ = queue.submit_read(1, 0, 8)
@@ -337,206 +226,6 @@ test "an aborted update's deadline doesn't carry over" {
   expect queue.status(1) == :running
   queue.freeze(u64.max_value())
   expect queue.status(u64.max_value()) == :draining
-}
-
-test "a failed command is handed back once, as its own cause" {
-  var queue = Queue()
-  ticket = queue.submit_read(7, 100, 8)
-  expect queue.issue_all() == [7]
-  expect queue.collect() is none
-
-  queue.fail(ticket)
-  job = Job { ticket, command: Command { kind: :read, tag: 7, first_block: 100, block_count: 8 } }
-  expect queue.collect() == Ended { job, end: :failed, cause: ticket }
-  expect queue.collect() is none
-  expect queue.fail(ticket) fails :not_issued
-  expect queue.complete(ticket) fails :not_issued
-}
-
-test "a failed write drops its flush and those that name it, but not the next write" {
-  var queue = Queue()
-  write = queue.submit_write(1, 0, 8)
-  _ = queue.submit_flush(2)
-  read = queue.submit_read(3, 0, 8, [write])
-  _ = queue.submit_read(4, 0, 8, [read])
-  _ = queue.submit_write(5, 4, 8)
-  expect queue.issue_all() == [1]
-
-  queue.fail(write)
-  expect queue.issue_all() == [5]
-  expect queue.collect_all()
-    == [(1, :failed, write), (2, :dropped, write), (3, :dropped, write), (4, :dropped, write)]
-}
-
-test "a chain as long as the table is dropped, and keeps its slots until it's collected" {
-  var queue = Queue()
-  first = queue.submit_read(1, 0, 1)
-  var last = first
-  for tag in 2..=capacity { last = queue.submit_read(u64(tag), 0, 1, [last]) }
-  expect queue.issue_all() == [1]
-
-  queue.fail(first)
-  expect queue.issue_all().is_empty()
-  expect queue.submit_read(capacity + 1, 0, 1) fails :full
-  expect queue.collect() is some(Ended { end: :failed, job, .. }) and job.ticket == first
-  _ = queue.submit_read(capacity + 1, 0, 1)
-  expect queue.issue_all() == [capacity + 1]
-  expect queue.collect_all() == List.filled_by(capacity - 1, i => (u64(i + 2), End.dropped, first))
-}
-
-test "a chain is dropped and collected in order, even if it runs down through the slots" {
-  var queue = Queue(), chain = List<Ticket>()
-  reads = queue.submit_reads(capacity)
-  _ = queue.issue_all()
-  for tag, read in reads.reversed() {
-    _ = queue.complete(read)
-    chain.push(queue.submit_read(u64(tag), 0, 1, chain.last_items(1)))
-  }
-
-  expect queue.issue_all() == [0]
-  queue.fail(chain[0])
-  expect queue.collect_all().map(each => each.0) == List.filled_by(capacity, tag => u64(tag))
-}
-
-test "a dropped command's cause is the first of its dependencies to fail" {
-  var queue = Queue()
-  first = queue.submit_read(1, 0, 8)
-  second = queue.submit_read(2, 0, 8)
-  expect queue.issue_all() == [1, 2]
-  _ = queue.submit_read(3, 0, 8, [first, second])
-
-  queue.fail(second)
-  queue.fail(first)
-  expect queue.collect_all() == [(1, :failed, first), (2, :failed, second), (3, :dropped, second)]
-}
-
-test "a command isn't dropped for one that took over the slot of its dependency" {
-  var queue = Queue()
-  write = queue.submit_write(1, 0, 8)
-  named = queue.submit_read(2, 0, 8)
-  expect queue.issue_all() == [1, 2]
-  _ = queue.submit_write(3, 0, 8, [named])
-  _ = queue.complete(named)
-
-  newer = queue.submit_read(4, 0, 8)
-  expect slot_of(newer) == slot_of(named)
-  expect queue.issue_all() == [4]
-  queue.fail(newer)
-  queue.fail(write)
-  expect queue.issue_all() == [3]
-  expect queue.collect_all() == [(1, :failed, write), (4, :failed, newer)]
-}
-
-test "a failed command can't be named until it's collected, and holds back no new command" {
-  var queue = Queue()
-  failed = queue.submit_write(1, 0, 8)
-  expect queue.issue_all() == [1]
-  queue.fail(failed)
-
-  before = queue
-  expect queue.complete(failed) fails :not_issued
-  expect queue.fail(failed) fails :not_issued
-  expect queue.cancel(failed) fails :not_waiting
-  expect queue.cancel(0) fails :not_waiting
-  expect queue.submit_read(9, 0, 8, [failed]) fails :failed_dependency
-  expect queue.is_same_as(before)
-
-  flush = queue.submit_flush(2)
-  write = queue.submit_write(3, 0, 8)
-  expect queue.fail(flush) fails :not_issued
-  expect queue.fail(write) fails :not_issued
-  expect queue.issue_all() == [2, 3]
-
-  expect queue.collect_all() == [(1, :failed, failed)]
-  _ = queue.submit_read(4, 0, 8, [failed])
-  expect queue.issue_all() == [4]
-}
-
-test "a full table doesn't hide a dependency that was dropped" {
-  var queue = Queue()
-  write = queue.submit_write(1, 0, 8)
-  flush = queue.submit_flush(2)
-  for _ in 2..capacity { _ = queue.submit_flush(3) }
-  expect queue.issue_all() == [1]
-  queue.fail(write)
-  expect queue.submit_read(4, 0, 8, [flush]) fails :failed_dependency
-}
-
-test "a completed command can be named while a failed one has its slot" {
-  var queue = Queue()
-  done = queue.submit_read(1, 0, 8)
-  expect queue.issue_all() == [1]
-  _ = queue.complete(done)
-
-  failed = queue.submit_read(2, 0, 8)
-  expect slot_of(failed) == slot_of(done)
-  expect queue.issue_all() == [2]
-  queue.fail(failed)
-  _ = queue.submit_read(3, 0, 8, [done])
-  expect queue.issue_all() == [3]
-}
-
-test "those that waited for a cancelled write go on waiting for the others" {
-  var queue = Queue()
-  first = queue.submit_write(1, 0, 8)
-  second = queue.submit_write(2, 4, 8)
-  third = queue.submit_write(3, 6, 4)
-  fourth = queue.submit_write(4, 10, 2)
-  _ = queue.submit_flush(5)
-  expect queue.issue_all() == [1]
-
-  queue.cancel(second)
-  expect queue.issue_all() == [4]
-  _ = queue.complete(first)
-  expect queue.issue_all() == [3]
-
-  (sooner, later) = each((third, fourth), (fourth, third))
-  _ = queue.complete(sooner)
-  expect queue.issue_all().is_empty()
-  _ = queue.complete(later)
-  expect queue.issue_all() == [5]
-  expect queue.collect_all() == [(2, :cancelled, second)]
-}
-
-test "a flush is dropped with a write that's dropped, even if a cancel began it" {
-  var queue = Queue()
-  read = queue.submit_read(1, 0, 8)
-  write = queue.submit_write(2, 0, 8, [read])
-  _ = queue.submit_flush(3)
-  survivor = queue.submit_write(4, 0, 8)
-  _ = queue.submit_write(5, 0, 8, [write])
-
-  queue.cancel(read)
-  expect queue.issue_all() == [4]
-  _ = queue.complete(survivor)
-  expect queue.issue_all().is_empty()
-  expect queue.collect_all()
-    == [(1, :cancelled, read), (2, :dropped, read), (3, :dropped, read), (5, :dropped, read)]
-}
-
-test "a flush that named a cancelled write is dropped, and can't then be cancelled" {
-  var queue = Queue()
-  write = queue.submit_write(1, 0, 8)
-  flush = queue.submit_flush(2, [write])
-  _ = queue.submit_flush(3)
-
-  queue.cancel(write)
-  expect queue.cancel(flush) fails :not_waiting
-  expect queue.issue_all() == [3]
-  expect queue.collect_all() == [(1, :cancelled, write), (2, :dropped, write)]
-}
-
-test "a late cancel or failure doesn't end the command that has taken over the slot" {
-  var queue = Queue()
-  first = queue.submit_read(1, 0, 1)
-  queue.cancel(first)
-  expect queue.collect_all() == [(1, :cancelled, first)]
-
-  expect slot_of(queue.submit_read(2, 0, 1)) == slot_of(first)
-  expect queue.cancel(first) fails :not_waiting
-  expect queue.issue_all() == [2]
-  expect queue.cancel(first) fails :not_waiting
-  expect queue.fail(first) fails :not_issued
 }
 
 test "a stalled drain is rescued by failing its hung write" {
@@ -576,50 +265,7 @@ test "a stalled drain is rescued by failing its hung write" {
   expect queue.issue_all() == [4]
 }
 
-test "an urgent command goes first, and the others oldest first" {
-  var queue = Queue()
-  reads = queue.submit_reads(4)
-  queue.hurry(reads[2])
-  expect queue.issue_all() == [3, 1, 2, 4]
-}
-
-test "urgent commands go in order of acceptance, and a second hurry changes nothing" {
-  var queue = Queue()
-  _ = queue.submit_write(1, 0, 8)
-  _ = queue.submit_read(2, 0, 8)
-  write = queue.submit_write(3, 8, 8)
-  read = queue.submit_read(4, 0, 8)
-  queue.hurry(read)
-  queue.hurry(write)
-
-  before = queue
-  queue.hurry(read)
-  expect queue.is_same_as(before)
-  expect queue.issue_all() == [3, 4, 1, 2]
-}
-
-test "an urgent flush goes first once its write has completed" {
-  var queue = Queue()
-  write = queue.submit_write(1, 0, 8)
-  expect queue.issue_all() == [1]
-  _ = queue.complete(write)
-
-  _ = queue.submit_read(2, 0, 8)
-  queue.hurry(queue.submit_flush(3, [write]))
-  expect queue.issue_all() == [3, 2]
-}
-
-test "a parked command that's hurried stays parked, and goes first once it's released" {
-  var queue = Queue()
-  queue.freeze(deadline)
-  for tag in 1..capacity { _ = queue.submit_write(u64(tag), u64(tag), 1) }
-  queue.hurry(queue.submit_read(capacity, 1000, 1))
-  expect queue.issue_all().is_empty()
-  expect queue.status(0) == :drained
-
-  queue.resume()
-  expect queue.issue_all() == [u64(capacity)] + List.filled_by(capacity - 1, i => u64(i + 1))
-}
+// ---- Which commands can be hurried, and for how long ----
 
 test "only a waiting or parked command can be hurried" {
   var queue = Queue()
@@ -635,6 +281,29 @@ test "only a waiting or parked command can be hurried" {
   expect queue.hurry(each(reads[0], reads[1], 0, reads[3] + capacity)) fails :not_waiting
   expect queue.is_same_as(before)
   expect queue.issue_all() == [3, 4]
+}
+
+test "a parked command that's hurried stays parked, and goes first once it's released" {
+  var queue = Queue()
+  queue.freeze(deadline)
+  for tag in 1..capacity { _ = queue.submit_write(u64(tag), u64(tag), 1) }
+  queue.hurry(queue.submit_read(capacity, 1000, 1))
+  expect queue.issue_all().is_empty()
+  expect queue.status(0) == :drained
+
+  queue.resume()
+  expect queue.issue_all() == [u64(capacity)] + List.filled_by(capacity - 1, i => u64(i + 1))
+}
+
+test "a command stays urgent through an aborted update and the next freeze" {
+  var queue = Queue()
+  reads = queue.submit_reads(2)
+  queue.hurry(reads[1])
+  queue.freeze(deadline)
+  queue.hurry(queue.submit_read(3, 0, 1))
+  queue.resume()
+  queue.freeze(deadline)
+  expect queue.issue_all() == [2, 3, 1]
 }
 
 test "urgency doesn't pass to a command that takes a cancelled or completed one's slot" {
@@ -669,18 +338,39 @@ test "urgency doesn't pass to one that takes a failed or dropped one's slot, eve
   expect queue.issue_all() == [1, 4, 5]
 }
 
-test "the stuck list and collecting ignore urgency" {
-  var queue = Queue()
-  reads = queue.submit_reads(3)
-  queue.freeze(deadline)
-  queue.hurry(reads[2])
-  expect queue.stuck(deadline + 1) == [(1, false), (2, false), (3, false)]
-  expect queue.issue_all() == [3, 1, 2]
+// ---- The turn of an urgent command ----
 
-  for at in [2, 0, 1] { queue.fail(reads[at]) }
-  expect queue.status(deadline + 1) == :drained
-  expect queue.collect_all()
-    == [(1, :failed, reads[0]), (2, :failed, reads[1]), (3, :failed, reads[2])]
+test "an urgent command goes first, and the others oldest first" {
+  var queue = Queue()
+  reads = queue.submit_reads(4)
+  queue.hurry(reads[2])
+  expect queue.issue_all() == [3, 1, 2, 4]
+}
+
+test "urgent commands go in order of acceptance, and a second hurry changes nothing" {
+  var queue = Queue()
+  _ = queue.submit_write(1, 0, 8)
+  _ = queue.submit_read(2, 0, 8)
+  write = queue.submit_write(3, 8, 8)
+  read = queue.submit_read(4, 0, 8)
+  queue.hurry(read)
+  queue.hurry(write)
+
+  before = queue
+  queue.hurry(read)
+  expect queue.is_same_as(before)
+  expect queue.issue_all() == [3, 4, 1, 2]
+}
+
+test "an urgent flush goes first once its write has completed" {
+  var queue = Queue()
+  write = queue.submit_write(1, 0, 8)
+  expect queue.issue_all() == [1]
+  _ = queue.complete(write)
+
+  _ = queue.submit_read(2, 0, 8)
+  queue.hurry(queue.submit_flush(3, [write]))
+  expect queue.issue_all() == [3, 2]
 }
 
 test "an urgent command waits for what it depends on, which keeps its own turn" {
@@ -702,6 +392,20 @@ test "an urgent command waits for what it depends on, which keeps its own turn" 
   expect queue.issue_all() == [5, 4]
 }
 
+test "hurrying a write and the one that it waits for brings both forward, in order" {
+  var queue = Queue()
+  _ = queue.submit_read(1, 0, 8)
+  first = queue.submit_write(2, 0, 8)
+  second = queue.submit_write(3, 4, 8)
+  _ = queue.submit_read(4, 0, 8)
+  queue.hurry(second)
+  queue.hurry(first)
+
+  expect queue.issue_next()?.ticket == first
+  _ = queue.complete(first)
+  expect queue.issue_all() == [3, 1, 4]
+}
+
 test "urgent commands can keep another waiting, but not once the queue is frozen" {
   var queue = Queue()
   waiting = queue.submit_read(1, 0, 1)
@@ -719,123 +423,16 @@ test "urgent commands can keep another waiting, but not once the queue is frozen
   expect queue.status(0) == :drained
 }
 
-test "a command stays urgent through an aborted update and the next freeze" {
+test "the stuck list and collecting ignore urgency" {
   var queue = Queue()
-  reads = queue.submit_reads(2)
-  queue.hurry(reads[1])
+  reads = queue.submit_reads(3)
   queue.freeze(deadline)
-  queue.hurry(queue.submit_read(3, 0, 1))
-  queue.resume()
-  queue.freeze(deadline)
-  expect queue.issue_all() == [2, 3, 1]
-}
+  queue.hurry(reads[2])
+  expect queue.stuck(deadline + 1) == [(1, false), (2, false), (3, false)]
+  expect queue.issue_all() == [3, 1, 2]
 
-test "if several reasons to refuse a command are true, the first in this order is given" {
-  var queue = Queue()
-  write = queue.submit_write(1, 0, 8)
-  expect queue.issue_all() == [1]
-  queue.fail(write)
-  _ = queue.submit_reads(capacity - 1)
-
-  expect queue.submit_write(999, 0, 0, [write, 0]) fails :bad_range
-  expect queue.submit_write(999, 0, 8, [write, 0]) fails :unknown_dependency
-  expect queue.submit_write(999, 0, 8, [write]) fails :failed_dependency
-  expect queue.submit_write(999, 0, 8) fails :full
-}
-
-test "a failed write drops the flushes that were parked before it failed, and not a later one" {
-  var queue = Queue()
-  failed = queue.submit_write(1, 0, 8)
-  expect queue.issue_all() == [1]
-  queue.freeze(deadline)
-  _ = queue.submit_flush(2)
-  write = queue.submit_write(3, 0, 8)
-  _ = queue.submit_flush(4)
-
-  queue.fail(failed)
-  _ = queue.submit_flush(5)
-  expect queue.status(0) == :drained
-  expect queue.collect_all() == [(1, :failed, failed), (2, :dropped, failed), (4, :dropped, failed)]
-
-  queue.resume()
-  expect queue.issue_all() == [3]
-  _ = queue.complete(write)
-  expect queue.issue_all() == [5]
-}
-
-test "a failed flush or read only drops those that named it" {
-  var queue = Queue()
-  flush = queue.submit_flush(1)
-  read = queue.submit_read(2, 0, 8)
-  write = queue.submit_write(3, 0, 8)
-  _ = queue.submit_flush(4)
-  _ = queue.submit_read(5, 0, 8, [flush])
-  expect queue.issue_all() == [1, 2, 3]
-
-  queue.fail(flush)
-  queue.fail(read)
-  expect queue.collect_all() == [(1, :failed, flush), (2, :failed, read), (5, :dropped, flush)]
-  expect queue.issue_all().is_empty()
-  _ = queue.complete(write)
-  expect queue.issue_all() == [4]
-}
-
-test "a table that's full of cancelled commands is drained, and has room once one is collected" {
-  var queue = Queue()
-  queue.freeze(deadline)
-  reads = queue.submit_reads(capacity)
-  for read in reads.reversed() { queue.cancel(read) }
+  for at in [2, 0, 1] { queue.fail(reads[at]) }
   expect queue.status(deadline + 1) == :drained
-  expect queue.submit_read(capacity + 1, 0, 1) fails :full
-
-  expect queue.collect()?.job.ticket == reads[0]
-  _ = queue.submit_read(capacity + 1, 0, 1)
-  expect queue.issue_all().is_empty()
-
-  queue.resume()
-  expect queue.issue_all() == [capacity + 1]
   expect queue.collect_all()
-    == List.filled_by(capacity - 1, i => (u64(i + 2), End.cancelled, reads[i + 1]))
-}
-
-test "hurrying a write and the one that it waits for brings both forward, in order" {
-  var queue = Queue()
-  _ = queue.submit_read(1, 0, 8)
-  first = queue.submit_write(2, 0, 8)
-  second = queue.submit_write(3, 4, 8)
-  _ = queue.submit_read(4, 0, 8)
-  queue.hurry(second)
-  queue.hurry(first)
-
-  expect queue.issue_next()?.ticket == first
-  _ = queue.complete(first)
-  expect queue.issue_all() == [3, 1, 4]
-}
-
-test "two commands with the same tag are told apart by their tickets" {
-  var queue = Queue()
-  first = queue.submit_write(7, 0, 8)
-  second = queue.submit_write(7, 0, 8)
-  expect first != second
-
-  queue.cancel(first)
-  expect queue.issue_next()?.ticket == second
-  expect queue.collect() is some(Ended { end: :cancelled, job, .. }) and job.ticket == first
-  expect queue.collect() is none
-  expect queue.complete(second).tag == 7
-}
-
-test "the stuck list goes on from a command that has completed since it was listed" {
-  var queue = Queue()
-  reads = queue.submit_reads(4)
-  expect queue.issue_all() == [1, 2, 3, 4]
-  queue.freeze(deadline)
-  expect queue.next_stuck(deadline + 1, 0)?.job.ticket == reads[0]
-
-  _ = queue.complete(reads[0])
-  queue.fail(reads[1])
-  _ = queue.submit_read(5, 0, 1)
-  expect queue.next_stuck(deadline + 1, reads[0])?.job.ticket == reads[2]
-  expect queue.next_stuck(deadline + 1, reads[2])?.job.ticket == reads[3]
-  expect queue.next_stuck(deadline + 1, reads[3]) is none
+    == [(1, :failed, reads[0]), (2, :failed, reads[1]), (3, :failed, reads[2])]
 }
