@@ -16,12 +16,19 @@ build() {
     -o $out/$(basename $1 .c)
 }
 
-for example in 1 2 3; do
-  awk -v example=$example '/^```/ { inside = $0 == "```c" && ++seen == example; next } inside' \
-    README.md > $out/readme_$example.c
-  build $out/readme_$example.c
-  $out/readme_$example
-done
+# Prints README.md's block of code in this language.
+readme_block() { awk -v fence="\`\`\`$1" '/^```/ { inside = $0 == fence; next } inside' README.md; }
+
+readme_block c > $out/update.c
+build $out/update.c
+$out/update > $out/update.txt
+readme_block text | diff - $out/update.txt
+
+build hosts/c/rescue.c
+$out/rescue
+
+build hosts/c/hurry.c
+$out/hurry
 
 build hosts/c/demo.c
 $out/demo > $out/demo.txt

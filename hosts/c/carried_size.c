@@ -1,5 +1,5 @@
 // A new image that takes README.md's steps, with a size that didn't survive the swap. It calls the
-// code of README.md's first example, which test/hosts.sh copies out.
+// code of README.md's example, which test/hosts.sh copies out.
 #undef NDEBUG
 #include <assert.h>
 #include <stdlib.h>
@@ -11,7 +11,7 @@
 #pragma GCC diagnostic push
 #pragma GCC diagnostic ignored "-Wreturn-type"
 #define main example_main
-#include "readme_1.c"
+#include "update.c"
 #undef main
 #pragma GCC diagnostic pop
 
